@@ -41,6 +41,10 @@ pub fn Layout.new(first: Cell) -> Layout { Layout { cells: [first], exits: [[non
 
 pub fn Layout.exit(self, from: Size, side: Direction) -> Exit? { @exits[from][Int(side)] }
 
+pub fn Layout.has_door(self, cell: Size) -> Bool {
+  Direction.all.any(side => @exit(cell, side)?.door is not none)
+}
+
 pub fn Layout.cell_at(self, spot: Spot) -> Size? { @cells.find_where(cell => cell.spot == spot) }
 
 // Adds a cell behind one of the walls of `from`, opens that wall, and returns the new cell's id.

@@ -1,0 +1,38 @@
+// A finished building: its layout, what its rooms are, and where the players are.
+import ../music/player { Player }
+import ./grid { Direction, Spot }
+import ./layout { Layout }
+
+// Each house on the street has its own layout, which its number decides.
+pub type HouseNumber = Int where 1 <= it <= 999, "The houses are numbered from 1 to 999."
+
+pub type RoomKind = hall | stairwell | parlor | kitchen | bedroom | study
+
+// `apartment` is the name on the door, such as "2B". Halls and stairwells have none.
+pub data Room { kind: RoomKind, apartment: Text? = none }
+
+// A door hangs in one side of a cell, and swings into that cell.
+pub data Door { cell: Size, side: Direction }
+
+pub data Building {
+  number: HouseNumber,
+  layout: Layout,
+  rooms: List<Room>,
+  doors: List<Door>,
+  seats: [Size; 5],
+} where every seat in seats { seat < layout.cells.size }
+
+pub fn Building.seat(self, player: Player) -> Size { @seats[Int(player)] }
+pub fn Building.spot(self, cell: Size) -> Spot { @layout.cells[cell].spot }
+pub fn Building.room_at(self, cell: Size) -> read Room { @rooms[@layout.cells[cell].room] }
+
+pub fn Building.share_room(self, one: Size, other: Size) -> Bool {
+  @layout.cells[one].room == @layout.cells[other].room
+}
+
+pub proof fn every_player_can_be_reached(building: Building, player: Player) {
+  claim building.layout.is_walk(
+    building.layout.walk_to(building.seat(player)),
+    building.seat(player),
+  )
+}
