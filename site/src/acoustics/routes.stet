@@ -147,3 +147,25 @@ proof fn no_route_beats_its_signpost(
     no_route_beats_its_signpost(network, signs, steps[1..], network.links[steps[0]].to, goal)
   }
 }
+
+pub proof fn more_loss_on_links_is_more_on_routes(
+  clear: Network,
+  muffled: Network,
+  steps: [Size],
+  from: Size,
+  to: Size,
+) {
+  require clear.links.size == muffled.links.size
+  require every i in 0..clear.links.size {
+    clear.links[i].from == muffled.links[i].from
+      and clear.links[i].to == muffled.links[i].to
+      and clear.links[i].loss <= muffled.links[i].loss
+  }
+
+  require muffled.is_route(steps, from, to)
+  claim clear.is_route(steps, from, to) and clear.loss_along(steps) <= muffled.loss_along(steps)
+
+  if steps.size > 0 {
+    more_loss_on_links_is_more_on_routes(clear, muffled, steps[1..], muffled.links[steps[0]].to, to)
+  }
+}
