@@ -59,9 +59,12 @@ pub fn Fabric.of(layout: Layout) -> Fabric {
   Fabric { size: layout.cells.size, passages }
 }
 
+pub fn Passage.is_shut(self, open_doors: Set<Size>) -> Bool {
+  @barrier is :door(door) and not open_doors.has(door)
+}
+
 fn Passage.link(self, open_doors: Set<Size>, band: Band) -> Link {
-  is_shut = @barrier is :door(door) and not open_doors.has(door)
-  Link { from: @from, to: @to, loss: loss(@barrier, is_shut, band) }
+  Link { from: @from, to: @to, loss: loss(@barrier, @is_shut(open_doors), band) }
 }
 
 // The building as one band finds it. Its links have the same numbers as the passages.

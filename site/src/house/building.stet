@@ -2,6 +2,7 @@
 import ../music/player { Player }
 import ./grid { Direction, Spot }
 import ./layout { Layout }
+import ./space { Point }
 
 // Each house on the street has its own layout, which its number decides.
 pub type HouseNumber = Int where 1 <= it <= 999, "The houses are numbered from 1 to 999."
@@ -24,6 +25,7 @@ pub data Building {
 
 pub fn Building.seat(self, player: Player) -> Size { @seats[Int(player)] }
 pub fn Building.spot(self, cell: Size) -> Spot { @layout.cells[cell].spot }
+pub fn Building.center(self, cell: Size) -> Point { space.center(@layout.cells[cell]) }
 pub fn Building.room_at(self, cell: Size) -> read Room { @rooms[@layout.cells[cell].room] }
 
 pub fn Building.share_room(self, one: Size, other: Size) -> Bool {

@@ -1,0 +1,58 @@
+import ../house/architect
+import ../house/building { HouseNumber }
+import ../house/samples
+
+fn arrival(listener: Size, band: Band, open_doors: [Size] = []) -> Arrival {
+  house = samples.cottage()
+  all = listen(house, Fabric.of(house.layout), Set.of(open_doors), listener)
+  all.first_where(it => it.player == :piano and it.band == band) else panic("it didn't arrive")
+}
+
+fn degrees_at(listener: Size, band: Band) -> F64 {
+  house = samples.cottage()
+  arrival(listener, band).heading(house, house.center(listener)).to_degrees().round()
+}
+
+test "each arrival says what it came through" {
+  expect arrival(11, :low).way == :floor
+  expect arrival(11, :high).way == :stairs_below
+  expect arrival(6, :high).way == :shut_door
+  expect arrival(6, :high, open_doors: [0]).way == :open_door
+  expect arrival(8, :high).way == :direct
+  expect arrival(1, :low, open_doors: [0]).way == :wall
+}
+
+test "from upstairs, sound comes through the ceiling and down the stairs" {
+  house = Building { ..samples.cottage(), seats: [11; 5] }
+  all = listen(house, Fabric.of(house.layout), Set(), 8).filter(it => it.player == :sax)
+  expect all.map(it => it.way) == [:ceiling, :stairs_above, :stairs_above]
+}
+
+test "one instrument seems to come from two places" {
+  expect degrees_at(11, :low) == 90.0
+
+  // The highs come from 0.2 m past an opening that's 3 m west, and 0.35 m north of its middle.
+  expect degrees_at(11, :high) == -84.0
+}
+
+test "twenty decibels leave a tenth of the amplitude" {
+  expect Arrival { ..arrival(9, :low), loss: 200 }.gain().is_near(0.1, 1e-12)
+  expect arrival(9, :low).gain() == 1.0
+}
+
+test "closing a house's doors one by one never makes anything louder" (
+  number: HouseNumber,
+  place: u16,
+) {
+  house = architect.design(number)
+  fabric = Fabric.of(house.layout)
+  listener = place % house.layout.cells.size
+  var open_doors = Set.of(List.filled_by(house.doors.size, door => Size(door)))
+  var before = listen(house, fabric, open_doors, listener)
+  for door in 0..house.doors.size by 3 {
+    open_doors.swap_remove(door)
+    after = listen(house, fabric, open_doors, listener)
+    for i in 0..15 { expect after[i].gain() <= before[i].gain() }
+    before = after
+  }
+}
