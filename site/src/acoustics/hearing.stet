@@ -100,7 +100,7 @@ const half_gap = 0.35
 // Where a sound from `origin` seems to be, once it has to pass between these two cells.
 fn pulled_through(far: Point, near: Point, origin: Point, ear: Point) -> Point {
   outward = (far - near) / space.cell_size
-  sideways = Point { x: -outward.y, y: outward.x }
+  sideways = outward.to_right()
   middle = (far + near) / 2.0
   (beyond, before) = ((origin - middle).dot(outward), (middle - ear).dot(outward))
 

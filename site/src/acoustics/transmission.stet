@@ -22,10 +22,10 @@ table loss(barrier: Barrier, is_shut: Bool, band: Band) -> Loss {
   :air or :door(_) | _    | :high   => 6
   :wall            | _    | :low    => 42
   :wall            | _    | :middle => 140
-  :wall            | _    | :high   => 340
+  :wall            | _    | :high   => 520
   :floor           | _    | :low    => 55
   :floor           | _    | :middle => 170
-  :floor           | _    | :high   => 440
+  :floor           | _    | :high   => 580
 }
 
 // A way for sound to get from one cell to another that it touches.

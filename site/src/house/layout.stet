@@ -8,6 +8,8 @@ pub const start = 0
 // A way into the next cell. `door` is the number of the door that hangs in it, if there is one.
 pub data Exit { to: Size, door: Size? = none }
 
+pub fn Exit.is_clear(self, open_doors: Set<Size>) -> Bool { open_doors.has(@door else return true) }
+
 // What's underfoot. Each flight of stairs climbs half a story, in the direction that it names.
 pub type Ground = level | lower_flight(Direction) | half_landing | upper_flight(Direction)
 
@@ -43,6 +45,12 @@ pub fn Layout.exit(self, from: Size, side: Direction) -> Exit? { @exits[from][In
 
 pub fn Layout.has_door(self, cell: Size) -> Bool {
   Direction.all.any(side => @exit(cell, side)?.door is not none)
+}
+
+// A cell, and those that are one step from it.
+pub fn Layout.surroundings(self, cell: Size, open_doors: Set<Size>) -> List<Size> {
+  exits = Direction.all.filter_map(side => @exit(cell, side))
+  [cell] + exits.filter(exit => exit.is_clear(open_doors)).map(exit => exit.to)
 }
 
 pub fn Layout.cell_at(self, spot: Spot) -> Size? { @cells.find_where(cell => cell.spot == spot) }

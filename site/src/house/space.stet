@@ -22,6 +22,9 @@ pub fn wrapped(angle: F64) -> F64 { (angle + pi).floor_mod(tau) - pi }
 
 pub fn Point.dot(self, other: Point) -> F64 { @x * other.x + @y * other.y + @z * other.z }
 pub fn Point.length(self) -> F64 { @dot(self).sqrt() }
+
+// A level vector, turned a quarter turn clockwise.
+pub fn Point.to_right(self) -> Point { Point { x: -@y, y: @x } }
 pub fn Point.flat(self) -> Point { Point { x: @x, y: @y } }
 
 // The middle of a cell's floor.

@@ -1,0 +1,67 @@
+// Keeps the listener from bumping into things, by sliding them along whatever is in the way.
+import ../house/building { Building }
+import ../house/grid { Direction }
+import ../house/space { Point }
+
+const body_radius = 0.3
+const player_radius = 0.75
+
+// A line on the floor, and how far from it the listener's feet have to stay.
+data Obstacle { from: Point, to: Point, margin: F64 = body_radius }
+
+// The point nearest to `goal` where someone in `cell` has room to stand.
+pub fn clear_of(building: Building, open_doors: Set<Size>, cell: Size, goal: Point) -> Point {
+  var point = goal.flat()
+
+  // A door may close on someone who is in its frame, and it has to push them back into their cell.
+  for side in Direction.all {
+    if building.layout.exit(cell, side) is some(exit) and exit.is_clear(open_doors) { continue }
+    reach = (point - building.center(cell)).dot(space.unit(side)) + body_radius
+    point = point - space.unit(side) * max(reach - space.cell_size / 2.0, 0.0)
+  }
+
+  for nearby in building.layout.surroundings(cell, open_doors) {
+    for obstacle in obstacles_in(building, open_doors, nearby) { point = obstacle.push(point) }
+  }
+
+  point
+}
+
+fn obstacles_in(building: Building, open_doors: Set<Size>, cell: Size) -> List<Obstacle> {
+  middle = building.center(cell).flat()
+  var found = List<Obstacle>()
+  if building.seats.has(cell) {
+    found.push(Obstacle { from: middle, to: middle, margin: player_radius + body_radius })
+  }
+
+  for side in Direction.all {
+    edge = middle + space.unit(side) * (space.cell_size / 2.0)
+    exit = building.layout.exit(cell, side)
+    if exit is some(way) and way.door is none { continue }
+
+    // The wall has a half on each side of the gap, which is nothing unless a door is open.
+    gap = if exit is some(way) and way.is_clear(open_doors) { space.door_width } else { 0.0 }
+    for along in [space.unit(side.left()), space.unit(side.right())] {
+      found.push(Obstacle {
+        from: edge + along * (gap / 2.0),
+        to: edge + along * (space.cell_size / 2.0),
+      })
+    }
+  }
+
+  found
+}
+
+fn Obstacle.push(self, point: Point) -> Point {
+  span = @to - @from
+  share = if span == Point {} {
+    0.0
+  } else {
+    ((point - @from).dot(span) / span.dot(span)).clamp(0.0, 1.0)
+  }
+
+  nearest = @from + span * share
+  distance = (point - nearest).length()
+  if distance >= @margin or distance == 0.0 { return point }
+  nearest + (point - nearest) * (@margin / distance)
+}

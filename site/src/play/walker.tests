@@ -1,0 +1,80 @@
+import math { pi }
+import ../acoustics/hearing
+import ../acoustics/transmission { Fabric }
+import ../house/architect
+import ../house/building { HouseNumber }
+import ../house/samples
+import ../music/player { Player }
+
+const cottage = samples.cottage()
+
+fn standing(cell: Size, facing: Direction) -> Walker {
+  Walker { cell, feet: cottage.center(cell), heading: space.unit(facing).heading() }
+}
+
+fn after_walking(take walker: Walker, seconds: F64, open_doors: [Size] = []) -> Walker {
+  walker.advance(cottage, Set.of(open_doors), Intent { forward: 1.0 }, seconds)
+  walker
+}
+
+test "a wall or a closed door stops you, and an open door doesn't" {
+  expect after_walking(standing(7, :south), 2.0).feet.y.is_near(5.7, 1e-9)
+  expect after_walking(standing(7, :east), 2.0).feet.x.is_near(5.7, 1e-9)
+  expect after_walking(standing(7, :east), 0.7, open_doors: [0]).cell == 8
+}
+
+test "you stop short of a player" {
+  expect after_walking(standing(8, :east), 2.0).feet.x.is_near(9.0 - 1.05, 1e-9)
+}
+
+test "a flight of stairs takes you down half a story" {
+  landed = after_walking(standing(0, :north), 2.0)
+  expect landed.cell == 2 and landed.feet.z == 1.5
+}
+
+test "a door that's closed on you pushes you clear, and then holds" (side: Bool) {
+  cell = if side { 7 } else { 8 }
+  in_doorway = Walker {
+    cell,
+    feet: Point { x: 6.0, y: 5.0 },
+    heading: if side { pi / 2.0 } else { -pi / 2.0 },
+  }
+
+  after = after_walking(in_doorway, 1.0)
+  expect after.cell == cell and (after.feet.x - 6.0).abs().is_near(0.3, 1e-9)
+}
+
+test "you can reach a door beside you whichever way you face, but not one that's far off" {
+  expect standing(7, :west).door_in_reach(cottage) == 0
+  expect standing(6, :east).door_in_reach(cottage) is none
+  nearer = after_walking(standing(6, :east), 0.3)
+  expect nearer.cell == 6 and nearer.door_in_reach(cottage) == 0
+  expect Walker { ..nearer, heading: 0.0 }.door_in_reach(cottage) is none
+}
+
+// Walks toward a player's high notes with its eyes shut, and opens any door that it's stopped by.
+fn finds_by_ear(house: Building, player: Player) -> Bool {
+  fabric = Fabric.of(house.layout)
+  var walker = Walker(house), open_doors = Set<Size>()
+  var arrivals = hearing.listen(house, fabric, open_doors, walker.cell)
+  for _ in 0..1200 {
+    if house.share_room(walker.cell, house.seat(player)) { return true }
+    highs = arrivals.first_where(it => it.player == player and it.band == :high) else return false
+    before = copy walker
+    walker.heading = highs.heading(house, walker.feet)
+    walker.advance(house, open_doors, Intent { forward: 1.0 }, 0.1)
+
+    is_stopped = (walker.feet - before.feet).length() < 0.1
+    if is_stopped and walker.door_in_reach(house) is some(door) { open_doors.add(door) }
+    if is_stopped or walker.cell != before.cell {
+      arrivals = hearing.listen(house, fabric, open_doors, walker.cell)
+    }
+  }
+
+  false
+}
+
+test "following the highs leads to each player within two minutes" (number: HouseNumber) {
+  house = architect.design(number)
+  for player in Player.all { expect finds_by_ear(house, player) }
+}
