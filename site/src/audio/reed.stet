@@ -21,7 +21,7 @@ pub type Reed {
 pub fn Reed.new(hertz: F64, force: F64, seconds: F64, rate: F64) -> Reed {
   count = (min(highest_overtone, rate / 2.0) / hertz).to_int_clamped(1, 20)
   overtones =
-    List.filled_by(count, i => 0.085 * resonance(hertz * F64(i + 1)) / F64(i + 1).pow(1.25))
+    List.filled_by(count, i => 0.13 * resonance(hertz * F64(i + 1)) / F64(i + 1).pow(1.25))
   Reed { hertz, overtones, breath: Hiss(2400.0, rate), force, seconds, rate }
 }
 

@@ -26,11 +26,11 @@ pub fn piano(pitch: Int) -> Timbre {
   ring = 1.5 * (130.0 / hertz).sqrt()
   var partials = List.filled_by(11, i => {
     n = F64(i + 1)
-    level = 0.075 * (0.35 + (n * 0.39).sin().abs()) / n.pow(1.15)
+    level = 0.11 * (0.35 + (n * 0.39).sin().abs()) / n.pow(1.15)
     partial(hertz * n * (1.0 + 0.0002 * n * n), level, ring / n.pow(0.6))
   })
 
-  partials.push(partial(hertz * 1.002, 0.025, ring * 1.5))
+  partials.push(partial(hertz * 1.002, 0.04, ring * 1.5))
   Timbre { partials, noise: partial(1400.0, 0.05, 0.01) }
 }
 
@@ -39,8 +39,8 @@ pub fn vibes(pitch: Int) -> Timbre {
   hertz = hertz_of(pitch)
   Timbre {
     partials: [
-      partial(hertz, 0.13, 1.7),
-      partial(hertz * 4.0, 0.06, 0.45),
+      partial(hertz, 0.11, 1.7),
+      partial(hertz * 4.0, 0.05, 0.45),
       partial(hertz * 10.0, 0.015, 0.09),
     ],
     noise: partial(3000.0, 0.05, 0.004),

@@ -33,3 +33,5 @@ pub data Score { tempo: Tempo, bars: List<List<Note>> } where bars.size > 0
 pub fn Score.notes_at(self, tick: Size) -> List<Note> {
   @bars[tick / ticks_per_bar % @bars.size].filter(note => note.tick == tick % ticks_per_bar)
 }
+
+pub fn Score.tick_seconds(self) -> F64 { 60.0 / F64(@tempo * ticks_per_beat) }

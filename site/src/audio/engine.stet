@@ -1,0 +1,123 @@
+// Plays the score, splits each player into three bands, and puts each band in its own place.
+import ../acoustics/transmission { Band }
+import ../music/conductor { Conductor, SampleRate }
+import ../music/player { Player }
+import ../music/score { Score }
+import ./ears { Channel, Placement }
+import ./filter { Filter, Pass }
+import ./instrument { Instrument }
+import ./reverb { Reverb }
+import ./timbres { Effect }
+
+// Where the bands meet, in hertz.
+const low_edge = 320.0
+const high_edge = 1200.0
+
+pub data Source { player: Player, band: Band, placement: Placement }
+pub data Mix { sources: List<Source>, echo: F64 }
+
+// One band of one player, on its way to both ears.
+data Strand { filters: List<Filter>, left: Channel, right: Channel }
+
+// Each filter is used twice, which makes the three bands add up to the whole sound again.
+fn Strand.new(band: Band, rate: F64) -> Strand {
+  edges: List<(Pass, F64)> = match band {
+    :low => [(:low, low_edge)]
+    :middle => [(:high, low_edge), (:low, high_edge)]
+    :high => [(:high, high_edge)]
+  }
+
+  Strand {
+    filters: (edges + edges).map(((pass, hertz)) => Filter(pass, hertz, rate)),
+    left: Channel(-1.0, rate),
+    right: Channel(1.0, rate),
+  }
+}
+
+data Musician { instrument: Instrument, strands: List<Strand> }
+
+fn block() -> List<F64> { List.filled(conductor.longest_block, 0.0) }
+
+pub type Engine {
+  conductor: Conductor,
+  musicians: List<Musician>,
+  effects: Instrument,
+  left_reverb: Reverb,
+  right_reverb: Reverb,
+  echo: F64 = 0.0,
+  left: List<F64> = block(),
+  right: List<F64> = block(),
+  whole: List<F64> = block(),
+  part: List<F64> = block(),
+}
+
+pub fn Engine.new(take music: Score, sample_rate: SampleRate) -> Engine {
+  rate = F64(sample_rate)
+  musician = Musician {
+    instrument: Instrument(rate),
+    strands: Band.all.map(band => Strand(band, rate)),
+  }
+
+  Engine {
+    conductor: Conductor(music, sample_rate),
+    musicians: List.filled(Player.all.size, musician),
+    effects: Instrument(rate),
+    left_reverb: Reverb(1.0, rate),
+    right_reverb: Reverb(1.09, rate),
+  }
+}
+
+pub fn Engine.seconds(self) -> F64 { @conductor.seconds() }
+
+pub fn Engine.set_mix(edit self, mix: Mix) {
+  @echo = mix.echo
+  for source in mix.sources {
+    edit strand = @musicians[Int(source.player)].strands[Int(source.band)]
+    strand.left.place(source.placement)
+    strand.right.place(source.placement)
+  }
+}
+
+pub fn Engine.play(edit self, effect: Effect) { @effects.strike(timbres.effect(effect), 1.0, 0.4) }
+
+// Fills `output` with the next samples, for the left ear and the right in turn.
+pub fn Engine.fill(edit self, edit output: [F32]) {
+  for start in 0..output.size / 2 by conductor.longest_block {
+    size = min(output.size / 2 - start, conductor.longest_block)
+    @render(size)
+    for i in 0..size {
+      output[2 * (start + i)] = limited(@left[i])
+      output[2 * (start + i) + 1] = limited(@right[i])
+    }
+  }
+}
+
+// Rounds off the rare peak that would clip. A compressor would turn the other players up whenever
+// a door was closed on one.
+fn limited(sample: F64) -> F32 {
+  F32(sample / (1.0 + sample * sample * sample * sample).sqrt().sqrt())
+}
+
+fn Engine.render(edit self, size: Size) {
+  for note in @conductor.advance(size) {
+    @musicians[Int(note.player())].instrument.play(note, @conductor.score.tick_seconds())
+  }
+
+  @effects.render(edit @left[..size])
+  @right.copy_from(@left)
+  for edit musician in @musicians {
+    musician.instrument.render(edit @whole[..size])
+    for edit strand in musician.strands {
+      @part.copy_from(@whole)
+      for edit stage in strand.filters {
+        for edit sample in @part[..size] { sample = stage.next(sample) }
+      }
+
+      strand.left.carry(@part[..size], edit @left)
+      strand.right.carry(@part[..size], edit @right)
+    }
+  }
+
+  @left_reverb.add_to(edit @left[..size], @echo)
+  @right_reverb.add_to(edit @right[..size], @echo)
+}
