@@ -32,6 +32,17 @@ pub fn Building.share_room(self, one: Size, other: Size) -> Bool {
   @layout.cells[one].room == @layout.cells[other].room
 }
 
+// The sides of a cell that face the street.
+pub fn Building.windows(self, cell: Size) -> List<Direction> {
+  Direction.all.filter(side => not @spot(cell).toward(side).is_indoors())
+}
+
+pub fn Building.place_name(self, cell: Size) -> Text {
+  (room, floor) = (@room_at(cell), @spot(cell).floor + 1)
+  if room.apartment is some(apartment) { return "Apartment {apartment}, {room.kind.name}" }
+  if room.kind == :hall { "Floor {floor}, hall" } else { "Stairs between {floor} and {floor + 1}" }
+}
+
 pub proof fn every_player_can_be_reached(building: Building, player: Player) {
   claim building.layout.is_walk(
     building.layout.walk_to(building.seat(player)),

@@ -12,7 +12,8 @@ const turning_speed = 2.2
 // A move is made in strides of at most this many seconds, so that none can jump over a wall.
 const longest_stride = 0.03
 
-pub data Walker { cell: Size, feet: Point, heading: F64 }
+// `tilt` is the slope of the listener's gaze, which follows the stairs up and down.
+pub data Walker { cell: Size, feet: Point, heading: F64, tilt: F64 = 0.0 }
 
 // What the listener is trying to do. Each part runs from -1 to 1, and right is positive.
 pub data Intent { forward: F64 = 0.0, sideways: F64 = 0.0, turn: F64 = 0.0 }
@@ -47,6 +48,17 @@ pub fn Walker.advance(
     goal = @feet + velocity * (seconds / F64(strides))
     @move_to(building, open_doors, obstacles.clear_of(building, open_doors, @cell, goal))
   }
+
+  @tilt += (@slope_ahead(building) - @tilt) * min(seconds * 5.0, 1.0)
+}
+
+fn Walker.slope_ahead(self, building: Building) -> F64 {
+  gaze = space.ahead(@heading)
+  Direction.all.sum(side => {
+    exit = building.layout.exit(@cell, side) else return 0.0
+    rise = building.center(exit.to).z - @feet.z
+    (rise * 0.6).clamp(-0.5, 0.3) * max(gaze.dot(space.unit(side)), 0.0).powi(2)
+  })
 }
 
 fn Walker.move_to(edit self, building: Building, open_doors: Set<Size>, goal: Point) {

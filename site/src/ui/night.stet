@@ -1,0 +1,42 @@
+// The state of one night's search: the house, its doors, and where the listener is.
+import router
+import ../house/architect
+import ../house/building { Building, HouseNumber }
+import ../play/walker { Intent, Walker }
+
+const swing_seconds = 0.45
+
+pub var house: Building = architect.design(first_number())
+pub var listener = Walker(@house)
+pub var open_doors = Set<Size>()
+
+// How far each door has swung, from 0 to 1.
+pub var swings = List.filled(@house.doors.size, 0.0)
+
+pub live cell = @listener.cell
+pub live door_in_reach = @listener.door_in_reach(@house)
+
+// A link can name a house, so that two people can search the same one.
+fn first_number() -> HouseNumber {
+  linked = router.query("house")?.to_int()
+  if linked is some(number) and HouseNumber.of(number) is some(valid) {
+    valid
+  } else {
+    1 + Random.below(999)
+  }
+}
+
+pub fn advance(intent: Intent, seconds: F64) {
+  @listener.advance(@house, @open_doors, intent, seconds)
+  for door in 0..@swings.size {
+    change = (if @open_doors.has(door) { seconds } else { -seconds }) / swing_seconds
+    @swings[door] = (@swings[door] + change).clamp(0.0, 1.0)
+  }
+}
+
+pub fn turn(angle: F64) { @listener.turn(angle) }
+
+pub fn use_door() {
+  door = @door_in_reach else return
+  if @open_doors.has(door) { @open_doors.swap_remove(door) } else { @open_doors.add(door) }
+}

@@ -1,0 +1,64 @@
+// The view through the listener's eyes.
+import browser
+import ../house/space
+import ../scene/camera { Camera }
+import ../scene/painter { Shot }
+import ../scene/scenery
+import ./controls
+import ./night
+
+const eye_height = 1.55
+
+live dressing = scenery.dress(night.house)
+
+fn animate(canvas: HTMLCanvasElement) {
+  pen = canvas.get_context("2d") else return
+  var last_frame = await Window.next_frame()
+  loop {
+    now = await Window.next_frame()
+
+    // A hidden tab gets no frames, so a long gap counts as a short one.
+    night.advance(controls.intent(), min(now - last_frame, 125.0) / 1000.0)
+    last_frame = now
+    fit(canvas)
+    painter.paint(pen, night.house, @dressing, shot(F64(canvas.width), F64(canvas.height)))
+  }
+}
+
+// A very sharp screen gets fewer pixels than it has, which keeps the frame rate up.
+fn fit(canvas: HTMLCanvasElement) {
+  (wide, high) = (F64(canvas.client_width), F64(canvas.client_height))
+  sharpness = min(window.device_pixel_ratio, min(2.0, 1800.0 / max(wide, 1.0)))
+  (width, height) = ((wide * sharpness).to_int_clamped(1), (high * sharpness).to_int_clamped(1))
+  if canvas.width != width { canvas.width = width }
+  if canvas.height != height { canvas.height = height }
+}
+
+fn shot(width: F64, height: F64) -> Shot {
+  listener = night.listener
+  eye = listener.feet + space.up(eye_height)
+  Shot {
+    camera: Camera {
+      eye,
+      forward: space.ahead(listener.heading),
+      tilt: listener.tilt - 0.08,
+      width,
+      height,
+    },
+    cell: listener.cell,
+    swings: night.swings,
+  }
+}
+
+pub view Stage() {
+  <section class="stage">
+    <canvas role="img" aria-label="What you see" on.mount={await animate(element)}></canvas>
+    <p class="place">{night.house.place_name(night.cell)}</p>
+    if night.door_in_reach is some(door) {
+      <button class="door" on.click={night.use_door()}>
+        if night.open_doors.has(door) { "Close the door" } else { "Open the door" }
+        <kbd aria-hidden="true">"E"</kbd>
+      </button>
+    }
+  </section>
+}
