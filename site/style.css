@@ -12,4 +12,24 @@
 
 body { margin: 0; background: var(--panel) }
 
-main { display: grid; height: 100dvh; background: var(--panel); color: var(--ink) }
+main {
+  display: grid;
+  grid-template: "stage plan" minmax(0, 1fr) "band plan" auto / minmax(0, 1fr) clamp(15rem, 27vw, 26rem);
+  height: 100dvh;
+  background: var(--panel);
+  color: var(--ink);
+}
+
+aside {
+  grid-area: plan;
+  display: flex;
+  flex-direction: column;
+  gap: 0.5rem;
+  min-height: 0;
+  padding: 1rem;
+  border-left: 1px solid var(--line);
+}
+
+aside header { display: flex; flex-wrap: wrap; align-items: baseline; justify-content: space-between; gap: 0 1rem }
+aside h1 { margin: 0; font-size: 1.25rem; font-weight: 400 }
+aside p { margin: 0; color: var(--faint-ink) }

@@ -1,6 +1,7 @@
 // The Band Downstairs: find five musicians in a dark building, by ear.
 import ./ui/controls
 import ./ui/night
+import ./ui/plan { Plan }
 import ./ui/stage { Stage }
 
 fn key_down(event: KeyEvent) {
@@ -12,5 +13,12 @@ fn key_down(event: KeyEvent) {
 view Page() {
   <main class="dark" on.keydown={key_down(event)} on.keyup={controls.key_up(event)}>
     <Stage/>
+    <aside>
+      <header>
+        <h1>"{night.house.number} Cadence Street"</h1>
+        <p role="status">"{night.notes.found.size} of 5 found"</p>
+      </header>
+      <Plan/>
+    </aside>
   </main>
 }

@@ -1,22 +1,7 @@
-import test_tabs { BrowserTab, css, open_tab, wait }
+import test_tabs { css, wait }
+import ./ui/driver { enter, hold, place }
 
 with test_tabs
-
-// House 12 starts facing east. The stairs are on the left, and 4A is two cells on, to the right.
-fn enter() -> BrowserTab {
-  tab = open_tab("/?house=12")
-  tab.set_frame_rate(10)
-  wait(200ms)
-  tab
-}
-
-fn hold(tab: BrowserTab, key: Str, time: Duration) {
-  tab.key_down(key)
-  wait(time)
-  tab.key_up(key)
-}
-
-fn place(tab: BrowserTab) -> Text { tab.texts(css(".place")).join("") }
 
 test "the arrow keys turn and walk down the stairs" {
   tab = enter()

@@ -2,18 +2,21 @@
 import router
 import ../house/architect
 import ../house/building { Building, HouseNumber }
+import ../play/notebook { Notebook }
 import ../play/walker { Intent, Walker }
 
 const swing_seconds = 0.45
 
 pub var house: Building = architect.design(first_number())
 pub var listener = Walker(@house)
+pub var notes = Notebook()
 pub var open_doors = Set<Size>()
 
 // How far each door has swung, from 0 to 1.
 pub var swings = List.filled(@house.doors.size, 0.0)
 
 pub live cell = @listener.cell
+pub live floor = @house.spot(@cell).floor
 pub live door_in_reach = @listener.door_in_reach(@house)
 
 // A link can name a house, so that two people can search the same one.
@@ -28,6 +31,7 @@ fn first_number() -> HouseNumber {
 
 pub fn advance(intent: Intent, seconds: F64) {
   @listener.advance(@house, @open_doors, intent, seconds)
+  if not @notes.visited.has(@cell) { @notes.visit(@house, @cell) }
   for door in 0..@swings.size {
     change = (if @open_doors.has(door) { seconds } else { -seconds }) / swing_seconds
     @swings[door] = (@swings[door] + change).clamp(0.0, 1.0)

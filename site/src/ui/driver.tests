@@ -1,0 +1,89 @@
+// Plays house 12 as a person would, with the keys, watching the plan to see where it has got to.
+// It faces east all night, except to open a door.
+import test_tabs { BrowserTab, css, open_tab, wait }
+import ../acoustics/routes { Link, Network }
+import ../house/architect
+import ../house/grid { Direction }
+import ../house/space
+import ./blueprint
+
+// The stairs are to the left of the start, and 4A is two cells on, to the right.
+pub const house = architect.design(12)
+
+pub fn enter() -> BrowserTab {
+  tab = open_tab("/?house=12")
+  tab.set_frame_rate(10)
+  wait(200ms)
+  tab
+}
+
+pub fn hold(tab: BrowserTab, key: Str, time: Duration) {
+  tab.key_down(key)
+  wait(time)
+  tab.key_up(key)
+}
+
+pub fn text_of(tab: BrowserTab, selector: Str) -> Text { tab.texts(css(selector)).join(" | ") }
+pub fn place(tab: BrowserTab) -> Text { text_of(tab, ".place") }
+
+pub fn number_in(tab: BrowserTab, selector: Str, attribute: Str) -> F64 {
+  tab.attribute(css(selector), attribute)?.to_float() else panic("that attribute isn't a number")
+}
+
+pub fn you(tab: BrowserTab) -> blueprint.Mark {
+  blueprint.Mark { x: number_in(tab, ".you", "cx"), y: number_in(tab, ".you", "cy") }
+}
+
+table key_toward(side: Direction) -> Str {
+  :north => "a"
+  :east  => "w"
+  :south => "d"
+  :west  => "s"
+}
+
+pub fn directions(from: Size, to: Size) -> List<Direction> {
+  var links = List<Link>(), sides = List<Direction>()
+  for cell in 0..house.layout.cells.size {
+    for side in Direction.all {
+      exit = house.layout.exit(cell, side) else continue
+      if house.seats.has(cell) { continue }
+      links.push(Link { from: cell, to: exit.to, loss: 1 })
+      sides.push(side)
+    }
+  }
+
+  route = Network { size: house.layout.cells.size, links }.best_routes([from], to)[0]
+    else panic("there's no way there")
+  route.steps.map(step => sides[step])
+}
+
+// Walks from one cell until it's inside the room of another, and returns where it stopped.
+pub fn walk_to_room(tab: BrowserTab, from: Size, goal: Size) -> Size {
+  var at = from
+  for side in directions(from, goal) {
+    if house.share_room(at, goal) { break }
+    at = step(tab, at, side)
+  }
+
+  at
+}
+
+// Walks to the middle of the next cell. If a door is shut, it turns to open that, and turns back.
+pub fn step(tab: BrowserTab, from: Size, side: Direction) -> Size {
+  exit = house.layout.exit(from, side) else panic("there's a wall there")
+  if exit.door is some(door)
+      and tab.count(css(".doorway.open[d='{blueprint.door(house, door)}']")) == 0 {
+    (there, back) = if side == :north { ("left", "right") } else { ("right", "left") }
+    turning = 700ms * (Int(side) - Int(Direction.east)).abs()
+    hold(tab, there, turning)
+    tab.press("e")
+    hold(tab, back, turning)
+  }
+
+  // Seven frames fall short of the middle and eight go past it, so it takes whichever evens out.
+  (now, middle) = (you(tab), blueprint.mark_of(house, from))
+  south = now.y - middle.y
+  lead = space.Point { x: now.x - middle.x + south * 2.8 / 7.2, y: south }.dot(space.unit(side))
+  hold(tab, key_toward(side), if lead > 0.0 { 700ms } else { 800ms })
+  exit.to
+}

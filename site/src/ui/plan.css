@@ -1,0 +1,25 @@
+.plan { display: block; flex: 1; width: 100%; min-height: 0 }
+
+.slab { fill: #141726; stroke: #242842 }
+.slab.current { fill: #1a1f35; stroke: #4a5280 }
+.floor { fill: #6c7194; font: italic 24px var(--font-heading); text-anchor: middle }
+.floor.current { fill: var(--ink) }
+.halls { fill: #272d4a }
+.explored { fill: #6b583a }
+.walls { fill: none; stroke: #7a82ab; stroke-width: 0.7 }
+.doorway { stroke: #58aaa2; stroke-width: 2.2 }
+.doorway.open { stroke: #6b583a }
+.beam { fill: #ffe9b8; opacity: 0.5 }
+.you { fill: #fff; stroke: #0e0f18; stroke-width: 1.5 }
+
+.pin text { font-size: 11px; font-weight: 700; text-anchor: middle; stroke: #0e0f18; stroke-width: 3.5; stroke-linejoin: round; paint-order: stroke }
+.halo { opacity: 0 }
+
+@media (prefers-reduced-motion: no-preference) {
+  .halo { animation: ring 1.5s ease-out 4 }
+}
+
+@keyframes ring {
+  from { opacity: 0.8 }
+  to { scale: 4 }
+}

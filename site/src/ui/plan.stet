@@ -1,0 +1,65 @@
+// The plan of the building, which marks the listener and each player they've found.
+import ../house/grid
+import ../house/space
+import ../music/player { Player }
+import ./blueprint
+import ./night
+
+pub view Plan() {
+  <svg
+    class="plan"
+    viewBox="0 0 {blueprint.width} {blueprint.height}"
+    role="img"
+    aria-label="A plan of the four floors"
+  >
+    <Floors/>
+    for player in Player.all {
+      if night.notes.found.has(player) { <Pin player={player}/> }
+    }
+    <You/>
+  </svg>
+}
+
+view Floors() {
+  for floor in 0..grid.floor_count {
+    corner = blueprint.mark(space.Point { x: -2.6, y: 5.0 }, floor)
+    <path class="slab" class.current={floor == night.floor} d={blueprint.slab(floor)}/>
+    <text class="floor" class.current={floor == night.floor} x={corner.x} y={corner.y}>
+      "{floor + 1}"
+    </text>
+  }
+  <path class="halls" d={blueprint.halls(night.house)}/>
+  <path class="explored" d={blueprint.explored(night.house, night.notes.visited)}/>
+  <path class="walls" d={blueprint.walls(night.house) + blueprint.treads(night.house)}/>
+  for door in 0..night.house.doors.size {
+    <path
+      class="doorway"
+      class.open={night.open_doors.has(door)}
+      d={blueprint.door(night.house, door)}
+    />
+  }
+}
+
+view Pin(player: Player) {
+  at = blueprint.mark_of(night.house, night.house.seat(player))
+
+  // The name keeps inside the plan, even for a player at its edge.
+  shift = at.x.clamp(36.0, blueprint.width - 36.0) - at.x
+
+  <g class="pin" transform="translate({at.text()})" fill={player.color}>
+    <circle class="halo" r="7"/>
+    <circle r="5.5"/>
+    <text x={shift} y="-11">{player.instrument}</text>
+  </g>
+}
+
+view You() {
+  feet = night.listener.feet
+  at = blueprint.mark(feet, night.floor)
+  beam = [-0.6, 0.0, 0.6].map(angle => {
+    blueprint.mark(feet + space.ahead(night.listener.heading + angle) * 3.0, night.floor).text()
+  })
+
+  <path class="beam" d="M{at.text()}L{beam.join("L")}Z"/>
+  <circle class="you" cx={at.x} cy={at.y} r="4"/>
+}

@@ -1,0 +1,21 @@
+import test_tabs { css }
+import ./driver { enter, house, place, text_of, walk_to_room, you }
+
+with test_tabs
+
+// The plan puts a point at 66 + 11.6 x - 2.8 y across and 478 + 7.2 y down, less 154 for each
+// floor.
+test "the plan marks the listener, and each player only once they've been found" {
+  tab = enter()
+  expect you(tab).text() == "110.0 52.0" and text_of(tab, ".floor.current") == "4"
+  expect tab.count(css(".pin")) == 0 and tab.is_visible("0 of 5 found")
+
+  // The pianist is at 7 m east and 1 m south, on the third floor.
+  _ = walk_to_room(tab, 0, house.seat(:piano))
+  expect place(tab) == "Apartment 3E, parlor" and text_of(tab, ".floor.current") == "3"
+  expect text_of(tab, ".pin") == "Piano" and tab.is_visible("1 of 5 found")
+  expect tab.attribute(css(".pin"), "transform") == "translate(144.4 177.2)"
+
+  // The one door that was opened is from 6.5 to 7.5 m east, and 4 m south.
+  expect tab.attribute(css(".doorway.open"), "d") == "M141.8 198.8L130.2 198.8"
+}
