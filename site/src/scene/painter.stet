@@ -4,15 +4,17 @@ import math { tau }
 import ../house/building { Building }
 import ../house/grid { Direction }
 import ../house/space { Point }
+import ../music/player { Player }
 import ./camera { Camera }
 import ./doors
+import ./figures
 import ./light { Light }
 import ./scenery { Scenery, Sign }
 import ./shapes { Face, Wall }
 import ./surfaces
 
 // The things that change from one frame to the next.
-pub data Shot { camera: Camera, cell: Size, swings: List<F64> }
+pub data Shot { camera: Camera, cell: Size, swings: List<F64>, beats: F64 }
 
 pub fn paint(pen: CanvasRenderingContext2D, building: Building, dressing: [Scenery], shot: Shot) {
   lens = shot.camera
@@ -24,6 +26,9 @@ pub fn paint(pen: CanvasRenderingContext2D, building: Building, dressing: [Scene
     for sign in dressing[cell].signs { paint_sign(pen, lens, lights, sign) }
     for face in door_faces(building, shot.swings, cell) { paint_face(pen, lens, lights, face) }
     if dressing[cell].lamp is some(bulb) { paint_lamp(pen, lens, bulb) }
+    if building.seats.find(cell) is some(seat) {
+      paint_player(pen, lens, Player.all[seat], building.center(cell), shot.beats)
+    }
   }
 }
 
@@ -115,6 +120,33 @@ fn paint_sign(pen: CanvasRenderingContext2D, lens: Camera, lights: [Light], sign
   pen.text_align = :center
   pen.fill_style = light.hex(0xffe2a0).under(light.total_on(lights, middle) * 1.3).css()
   pen.fill_text(sign.text, 10, 0)
+  pen.restore()
+}
+
+// A player is a flat drawing that always faces the listener.
+fn paint_player(
+  pen: CanvasRenderingContext2D,
+  lens: Camera,
+  player: Player,
+  feet: Point,
+  beats: F64,
+) {
+  at = lens.pixel(feet) else return
+  pen.save()
+  pen.transform(at.scale / 100.0, 0, 0, at.scale / 100.0, at.x, at.y)
+  pen.line_cap = :round
+  pen.line_join = :round
+  for shape in figures.figure(player, beats) {
+    if shape.width is some(width) {
+      pen.stroke_style = shape.color
+      pen.line_width = width
+      pen.stroke(Path2D(shape.path))
+    } else {
+      pen.fill_style = shape.color
+      pen.fill(Path2D(shape.path))
+    }
+  }
+
   pen.restore()
 }
 

@@ -14,7 +14,7 @@ canvas { position: absolute; inset: 0; width: 100%; height: 100% }
 
 .place, .door { position: absolute; z-index: 2 }
 .place { top: 1rem; left: 1.25rem; margin: 0; font: italic 1.25rem var(--font-heading); text-shadow: 0 1px 6px #000 }
-.door { top: 62%; left: 50%; translate: -50% 0; border-radius: 2rem; background: #0d0c12d9; white-space: nowrap }
+.door { bottom: 1.5rem; left: 50%; translate: -50% 0; border-radius: 2rem; background: #0d0c12d9; white-space: nowrap }
 
 @media (pointer: coarse) {
   .door kbd { display: none }

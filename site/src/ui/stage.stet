@@ -4,6 +4,7 @@ import ../house/space
 import ../scene/camera { Camera }
 import ../scene/painter { Shot }
 import ../scene/scenery
+import ./band
 import ./controls
 import ./night
 
@@ -18,7 +19,9 @@ fn animate(canvas: HTMLCanvasElement) {
     now = await Window.next_frame()
 
     // A hidden tab gets no frames, so a long gap counts as a short one.
-    night.advance(controls.intent(), min(now - last_frame, 125.0) / 1000.0)
+    seconds = min(now - last_frame, 125.0) / 1000.0
+    night.advance(controls.intent(), seconds)
+    band.advance(seconds)
     last_frame = now
     fit(canvas)
     painter.paint(pen, night.house, @dressing, shot(F64(canvas.width), F64(canvas.height)))
@@ -47,6 +50,7 @@ fn shot(width: F64, height: F64) -> Shot {
     },
     cell: listener.cell,
     swings: night.swings,
+    beats: band.beats,
   }
 }
 
