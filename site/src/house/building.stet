@@ -37,6 +37,11 @@ pub fn Building.windows(self, cell: Size) -> List<Direction> {
   Direction.all.filter(side => not @spot(cell).toward(side).is_indoors())
 }
 
+// The sides of a cell that have neither a way through nor a window.
+pub fn Building.bare_walls(self, cell: Size) -> List<Direction> {
+  Direction.all.filter(side => @layout.exit(cell, side) is none and not @windows(cell).has(side))
+}
+
 pub fn Building.place_name(self, cell: Size) -> Text {
   (room, floor) = (@room_at(cell), @spot(cell).floor + 1)
   if room.apartment is some(apartment) { return "Apartment {apartment}, {room.kind.name}" }

@@ -1,5 +1,6 @@
 // Keeps the listener from bumping into things, by sliding them along whatever is in the way.
 import ../house/building { Building }
+import ../house/furniture { Furnishing }
 import ../house/grid { Direction }
 import ../house/space { Point }
 
@@ -34,6 +35,10 @@ fn obstacles_in(building: Building, open_doors: Set<Size>, cell: Size) -> List<O
     found.push(Obstacle { from: middle, to: middle, margin: player_radius + body_radius })
   }
 
+  if furniture.in_cell(building, cell) is some(furnishing) {
+    found.push(around(furnishing, middle))
+  }
+
   for side in Direction.all {
     edge = middle + space.unit(side) * (space.cell_size / 2.0)
     exit = building.layout.exit(cell, side)
@@ -50,6 +55,14 @@ fn obstacles_in(building: Building, open_doors: Set<Size>, cell: Size) -> List<O
   }
 
   found
+}
+
+// Its ends are rounded, so that nobody gets caught on a corner.
+fn around(furnishing: Furnishing, middle: Point) -> Obstacle {
+  (piece, side) = (furnishing.piece, furnishing.side)
+  back = middle + space.unit(side) * (space.cell_size / 2.0)
+  half = space.unit(side.right()) * ((piece.width - piece.depth) / 2.0)
+  Obstacle { from: back - half, to: back + half, margin: piece.depth + body_radius }
 }
 
 fn Obstacle.push(self, point: Point) -> Point {

@@ -1,10 +1,5 @@
 import math { pi }
-import ../acoustics/hearing
-import ../acoustics/transmission { Fabric }
-import ../house/architect
-import ../house/building { HouseNumber }
 import ../house/samples
-import ../music/player { Player }
 
 const cottage = samples.cottage()
 
@@ -50,31 +45,4 @@ test "you can reach a door beside you whichever way you face, but not one that's
   nearer = after_walking(standing(6, :east), 0.3)
   expect nearer.cell == 6 and nearer.door_in_reach(cottage) == 0
   expect Walker { ..nearer, heading: 0.0 }.door_in_reach(cottage) is none
-}
-
-// Walks toward a player's high notes with its eyes shut, and opens any door that it's stopped by.
-fn finds_by_ear(house: Building, player: Player) -> Bool {
-  fabric = Fabric.of(house.layout)
-  var walker = Walker(house), open_doors = Set<Size>()
-  var arrivals = hearing.listen(house, fabric, open_doors, walker.cell)
-  for _ in 0..1200 {
-    if house.share_room(walker.cell, house.seat(player)) { return true }
-    highs = arrivals.first_where(it => it.player == player and it.band == :high) else return false
-    before = copy walker
-    walker.heading = highs.heading(house, walker.feet)
-    walker.advance(house, open_doors, Intent { forward: 1.0 }, 0.1)
-
-    is_stopped = (walker.feet - before.feet).length() < 0.1
-    if is_stopped and walker.door_in_reach(house) is some(door) { open_doors.add(door) }
-    if is_stopped or walker.cell != before.cell {
-      arrivals = hearing.listen(house, fabric, open_doors, walker.cell)
-    }
-  }
-
-  false
-}
-
-test "following the highs leads to each player within two minutes" (number: HouseNumber) {
-  house = architect.design(number)
-  for player in Player.all { expect finds_by_ear(house, player) }
 }

@@ -1,10 +1,12 @@
 // Dresses each cell of a building. It's done once, and the painter then draws what's in view.
 import random { Rng }
 import ../house/building { Building }
+import ../house/furniture
 import ../house/grid { Direction }
 import ../house/space { Point }
 import ./doors
 import ./light { Color, Light, hex }
+import ./props
 import ./shapes { Face, Wall }
 import ./surfaces
 
@@ -40,7 +42,18 @@ fn faces_of(building: Building, id: Size, edit rng: Rng) -> List<Face> {
   })
 
   for side in building.windows(id) { faces.append(surfaces.window(Wall.of(cell, side), edit rng)) }
-  faces
+  faces + furnishings(building, id, edit rng)
+}
+
+fn furnishings(building: Building, id: Size, edit rng: Rng) -> List<Face> {
+  cell = building.layout.cells[id]
+  if furniture.in_cell(building, id) is some(placed) {
+    return props.faces_of(placed.piece, Wall.of(cell, placed.side), edit rng)
+  }
+
+  if cell.ground != :level or rng.chance(0.6) { return [] }
+  side = rng.choice(building.bare_walls(id)) else return []
+  props.picture(Wall.of(cell, side), edit rng)
 }
 
 fn wall_faces(building: Building, id: Size, side: Direction) -> List<Face> {
