@@ -33,3 +33,16 @@ aside {
 aside header { display: flex; flex-wrap: wrap; align-items: baseline; justify-content: space-between; gap: 0 1rem }
 aside h1 { margin: 0; font-size: 1.25rem; font-weight: 400 }
 aside p { margin: 0; color: var(--faint-ink) }
+aside footer { display: flex; flex-wrap: wrap; align-items: center; justify-content: space-between; gap: 0.5rem 1rem }
+aside label { display: flex; align-items: center; gap: 0.5rem; margin: 0; font-weight: 400 }
+aside input[type="range"] { width: 6rem }
+
+.outdoors {
+  grid-area: 1 / 1 / -1 / -1;
+  position: relative;
+  display: grid;
+  overflow: hidden auto;
+  background: linear-gradient(#080a18, #1d2750 75%);
+}
+
+.outdoors > svg { position: absolute; inset: 0; width: 100%; height: 100% }

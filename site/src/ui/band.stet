@@ -1,10 +1,75 @@
-// The performance: what's being played, and how far it has got.
+// The performance. The engine lives on the browser's audio thread, and this keeps its mix current.
+import browser
+import sound
+import ../audio/engine { Engine }
 import ../music/arranger
+import ../music/conductor { SampleRate }
+import ../play/mixer
 import ./night
 
+// A browser allows sound only after a click or a key press, so this is made then.
+var audio: AudioContext? = none
 var seconds = 0.0
+
+pub var volume = 85
+pub var is_unavailable = false
 
 live music = arranger.arrange(night.house.number)
 pub live beats = @seconds * F64(@music.tempo) / 60.0
 
+// The engine's clock corrects this, but the players go on moving even if there's no sound.
 pub fn advance(by: F64) { @seconds += by }
+
+pub fn set_volume(percent: Int) { @volume = percent }
+
+// Starts the sound, or resumes it if the browser has paused it, as for a phone call.
+pub action wake() {
+  restart if running
+
+  if @audio is none and window.supports("AudioContext") {
+    @audio = AudioContext(latency_hint: :balanced)
+  }
+
+  context = @audio else {
+    @is_unavailable = true
+    return
+  }
+
+  if context.state != :running {
+    await context.resume() catch _ { @is_unavailable = true }
+  }
+}
+
+task perform {
+  run while @audio is not none and night.phase != :street
+  restart on night.house.number
+
+  context = @audio else return
+  @is_unavailable = false
+  await play(context)
+  @is_unavailable = true
+}
+
+// Returns only if the engine can't be started.
+fn play(context: AudioContext) {
+  rate = SampleRate.of(context.sample_rate.to_int_clamped()) else return
+  score = @music
+  var (node, kept) =
+    await sound.keep(context, () => Engine(score, rate), Engine.fill, channels: 2) else return
+  amplifier = GainNode(context, gain: 0)
+  node.connect(amplifier)
+  amplifier.connect(context.destination)
+
+  loop {
+    amplifier.gain.set_target_at_time((F64(@volume) / 100.0).powi(2), context.current_time, 0.05)
+    mix = mixer.indoors(night.house, night.arrivals, night.listener)
+    effects = night.take_effects()
+    @seconds = await kept.run((edit it) => {
+      it.set_mix(mix)
+      for effect in effects { it.play(effect) }
+      it.seconds()
+    })
+
+    await sleep(30ms)
+  }
+}

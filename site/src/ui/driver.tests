@@ -13,6 +13,7 @@ pub const house = architect.design(12)
 pub fn enter() -> BrowserTab {
   tab = open_tab("/?house=12")
   tab.set_frame_rate(10)
+  tab.click("Put on headphones and go in")
   wait(200ms)
   tab
 }

@@ -1,12 +1,19 @@
 // The state of one night's search: the house, its doors, and where the listener is.
 import router
+import ../acoustics/hearing
+import ../acoustics/transmission { Fabric }
+import ../audio/timbres { Effect }
 import ../house/architect
 import ../house/building { Building, HouseNumber }
 import ../play/notebook { Notebook }
 import ../play/walker { Intent, Walker }
 
 const swing_seconds = 0.45
+const stride_meters = 1.1
 
+pub type Phase = street | indoors
+
+pub var phase = Phase.street
 pub var house: Building = architect.design(first_number())
 pub var listener = Walker(@house)
 pub var notes = Notebook()
@@ -15,8 +22,14 @@ pub var open_doors = Set<Size>()
 // How far each door has swung, from 0 to 1.
 pub var swings = List.filled(@house.doors.size, 0.0)
 
+// The noises that the listener has made, and that haven't been played yet.
+var effects = Set<Effect>()
+var meters_since_footstep = 0.0
+
+live fabric = Fabric.of(@house.layout)
 pub live cell = @listener.cell
 pub live floor = @house.spot(@cell).floor
+pub live arrivals = hearing.listen(@house, @fabric, @open_doors, @cell)
 pub live door_in_reach = @listener.door_in_reach(@house)
 
 // A link can name a house, so that two people can search the same one.
@@ -29,9 +42,27 @@ fn first_number() -> HouseNumber {
   }
 }
 
+pub fn go_in() {
+  @phase = :indoors
+  router.replace("?house={@house.number}")
+}
+
 pub fn advance(intent: Intent, seconds: F64) {
+  before = copy @listener.feet
   @listener.advance(@house, @open_doors, intent, seconds)
+  count_footsteps((@listener.feet - before).length())
+  swing_doors(seconds)
   if not @notes.visited.has(@cell) { @notes.visit(@house, @cell) }
+}
+
+fn count_footsteps(meters: F64) {
+  @meters_since_footstep += meters
+  if @meters_since_footstep < stride_meters { return }
+  @meters_since_footstep = 0.0
+  @effects.add(:footstep)
+}
+
+fn swing_doors(seconds: F64) {
   for door in 0..@swings.size {
     change = (if @open_doors.has(door) { seconds } else { -seconds }) / swing_seconds
     @swings[door] = (@swings[door] + change).clamp(0.0, 1.0)
@@ -42,5 +73,13 @@ pub fn turn(angle: F64) { @listener.turn(angle) }
 
 pub fn use_door() {
   door = @door_in_reach else return
-  if @open_doors.has(door) { @open_doors.swap_remove(door) } else { @open_doors.add(door) }
+  if @open_doors.has(door) {
+    @open_doors.swap_remove(door)
+    @effects.add(:door_closing)
+  } else {
+    @open_doors.add(door)
+    @effects.add(:door_opening)
+  }
 }
+
+pub fn take_effects() -> Set<Effect> { replace(edit @effects, Set()) }

@@ -1,0 +1,22 @@
+import math { pi }
+import ../acoustics/transmission { Fabric }
+import ../house/samples
+
+// The piano's three bands, for someone in the cottage's upstairs hall.
+fn piano_heard(heading: F64, open_doors: [Size] = []) -> List<Placement> {
+  house = samples.cottage()
+  arrivals = hearing.listen(house, Fabric.of(house.layout), Set.of(open_doors), 11)
+  mix = indoors(house, arrivals, Walker { cell: 11, feet: house.center(11), heading })
+  mix.sources.filter(source => source.player == :piano).map(source => source.placement)
+}
+
+test "the lows are in one ear and the highs in the other, and turning round swaps them" {
+  (north, south) = (piano_heard(0.0), piano_heard(pi))
+  expect north[0].bearing.sin() > 0.99 and north[2].bearing.sin() < -0.99
+  expect south[0].bearing.sin() < -0.99 and south[2].bearing.sin() > 0.99
+}
+
+test "opening the door downstairs raises the highs by 8.4 decibels, and not the lows" {
+  (shut, open) = (piano_heard(0.0), piano_heard(0.0, open_doors: [0]))
+  expect (open[2].gain / shut[2].gain).is_near(2.630, 0.001) and open[0].gain == shut[0].gain
+}

@@ -1,0 +1,34 @@
+.welcome {
+  position: relative;
+  display: grid;
+  gap: 1.1rem;
+  justify-items: start;
+  align-self: center;
+  max-width: min(30rem, 44vw);
+  margin: 2rem 7vw;
+  font-size: 1.125rem;
+  text-shadow: 0 1px 8px #080a16;
+}
+
+h1 { margin: 0; font-size: clamp(2.5rem, min(6.5vw, 12vh), 5.5rem); font-weight: 400; line-height: 0.95 }
+p { margin: 0 }
+button { min-height: 3rem; margin-top: 0.5rem; padding-inline: 1.4rem; border-radius: 2rem; font-size: 1rem }
+text { fill: #37242c; font: 700 24px var(--font-heading); text-anchor: middle }
+
+.when { color: #f0b95a; font: italic 1.25rem var(--font-heading) }
+.tip { color: #b9bdd6 }
+.wave { fill: none; opacity: 0 }
+
+@media (prefers-reduced-motion: no-preference) {
+  .wave { animation: spread 3.5s ease-out infinite }
+}
+
+@keyframes spread {
+  from { opacity: 0.7 }
+  to { scale: 4 }
+}
+
+@media (max-aspect-ratio: 5 / 4) {
+  .outdoors svg { position: static; order: 1; align-self: end; height: 48dvh }
+  .welcome { max-width: 30rem; margin-bottom: 0; font-size: 1rem }
+}

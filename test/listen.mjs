@@ -1,0 +1,76 @@
+#!/usr/bin/env node
+// Listens to the built page in a real browser, which a page test can't do.
+import assert from "node:assert/strict"
+import { setTimeout as sleep } from "node:timers/promises"
+import { withTab } from "./support/chromium.mjs"
+
+// This runs in the page, and taps whatever is connected to the headphones.
+function installTap() {
+  const connect = AudioNode.prototype.connect
+  const ears = {}
+  let tap
+
+  function addEars(band, type, frequency) {
+    const filter = new BiquadFilterNode(tap.context, { type, frequency })
+    const splitter = tap.connect(filter).connect(new ChannelSplitterNode(tap.context))
+    ears[band] = [0, 1].map(side => splitter.connect(new AnalyserNode(tap.context, { fftSize: 32768 }), side))
+  }
+
+  AudioNode.prototype.connect = function (target, ...rest) {
+    if (target instanceof AudioDestinationNode) {
+      if (!tap) {
+        tap = new GainNode(this.context)
+        addEars("lows", "lowpass", 200)
+        addEars("highs", "highpass", 2000)
+      }
+      this.connect(tap)
+    }
+    return connect.call(this, target, ...rest)
+  }
+
+  function decibels(ear) {
+    const samples = new Float32Array(ear.fftSize)
+    ear.getFloatTimeDomainData(samples)
+    return 10 * Math.log10(1e-20 + samples.reduce((sum, x) => sum + x * x, 0) / samples.length)
+  }
+
+  // Waits by the audio clock, so a slow machine only makes it take longer.
+  window.listen = async () => {
+    const pause = () => new Promise(resolve => setTimeout(resolve, 50))
+    while (!tap) await pause()
+    const until = tap.context.currentTime + 2.5
+    while (tap.context.currentTime < until) await pause()
+    const levels = ([left, right]) => ({ left: decibels(left), right: decibels(right) })
+    return { lows: levels(ears.lows), highs: levels(ears.highs) }
+  }
+}
+
+await withTab(process.env.SITE, async (send, address) => {
+  async function run(expression) {
+    const options = { awaitPromise: true, returnByValue: true, userGesture: true }
+    const { result, exceptionDetails } = await send("Runtime.evaluate", { expression, ...options })
+    assert(!exceptionDetails, result.description)
+    return result.value
+  }
+
+  async function expectToHear(what, isRight) {
+    const heard = await run("listen()")
+    console.log(what, JSON.stringify(heard))
+    assert(isRight(heard), `expected to hear ${what}`)
+  }
+
+  await send("Page.enable")
+  await send("Page.addScriptToEvaluateOnNewDocument", { source: `(${installTap})()` })
+  await send("Page.navigate", { url: `${address}/?house=12` })
+  while (!await run(`!!document.querySelector(".welcome button")`)) await sleep(100)
+  await run(`document.querySelector(".welcome button").click()`)
+
+  await expectToHear("the band, muffled", ({ lows, highs }) => lows.left > -50 && highs.left < lows.left - 6)
+
+  await run(`{
+    const slider = document.querySelector("input[type=range]")
+    slider.value = 0
+    slider.dispatchEvent(new Event("input", { bubbles: true }))
+  }`)
+  await expectToHear("nothing at no volume", ({ lows }) => lows.left < -90 && lows.right < -90)
+})
