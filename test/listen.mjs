@@ -67,6 +67,16 @@ await withTab(process.env.SITE, async (send, address) => {
 
   await expectToHear("the band, muffled", ({ lows, highs }) => lows.left > -50 && highs.left < lows.left - 6)
 
+  // The drummer is behind the wall on the right, in a room whose door is ahead.
+  await run(`document.querySelectorAll(".lineup button")[1].click()`)
+  await expectToHear("the drums in two places", ({ lows, highs }) =>
+    lows.right > lows.left + 3 && Math.abs(highs.right - highs.left) < 3)
+
+  // The bassist is three floors down, and the stairs are on the left.
+  await run(`document.querySelectorAll(".lineup button")[0].click()`)
+  await expectToHear("the bass's highs on the left", ({ highs }) =>
+    highs.left > -65 && highs.left > highs.right + 3)
+
   await run(`{
     const slider = document.querySelector("input[type=range]")
     slider.value = 0

@@ -1,6 +1,8 @@
 // The Band Downstairs: find five musicians in a dark building, by ear.
+import ./music/player { Player }
 import ./ui/band
 import ./ui/controls
+import ./ui/lineup { Lineup }
 import ./ui/night
 import ./ui/plan { Plan }
 import ./ui/stage { Stage }
@@ -13,7 +15,11 @@ fn key_down(event: KeyEvent) {
 
   band.wake()
   controls.key_down(event)
-  if event.code == "KeyE" and not event.repeat { night.use_door() }
+  if event.repeat { return }
+  if event.code == "KeyE" { night.use_door() }
+  for i, player in Player.all {
+    if event.code == "Digit{i + 1}" { night.follow(player) }
+  }
 }
 
 view Page() {
@@ -27,6 +33,7 @@ view Page() {
 
 view Indoors() {
   <Stage/>
+  <Lineup/>
   <aside>
     <header>
       <h1>"{night.house.number} Cadence Street"</h1>
@@ -45,6 +52,15 @@ view Indoors() {
           value={band.volume}
           on.input={band.set_volume(value)}
         />
+      </label>
+      <label>
+        <input
+          type="checkbox"
+          role="switch"
+          checked={night.is_ears_only}
+          on.change={night.set_ears_only(checked)}
+        />
+        "Ears only"
       </label>
     </footer>
   </aside>

@@ -13,13 +13,13 @@ test "the arrow keys turn and walk down the stairs" {
 
 test "a door keeps you out until you open it" {
   tab = enter()
-  expect not tab.is_visible("Open the door")
+  expect tab.count(css(".door")) == 0
   hold(tab, "w", 1500ms)
   hold(tab, "d", 1s)
   expect place(tab) == "Floor 4, hall"
-  tab.click("Open the door")
+  tab.click("Open the door on your right")
   hold(tab, "d", 400ms)
-  expect place(tab) == "Apartment 4A, kitchen" and tab.is_visible("Close the door")
+  expect place(tab) == "Apartment 4A, kitchen" and tab.is_visible("Close the door on your left")
   tab.press("e")
   hold(tab, "a", 1s)
   expect place(tab) == "Apartment 4A, kitchen"

@@ -4,6 +4,7 @@ import ../audio/ears { Placement }
 import ../audio/engine { Mix, Source }
 import ../house/building { Building, RoomKind }
 import ../house/space
+import ../music/player { Player }
 import ./walker { Walker }
 
 table echo_in(room: RoomKind) -> F64 {
@@ -18,11 +19,26 @@ pub fn bearing(building: Building, arrival: Arrival, listener: Walker) -> F64 {
   space.wrapped(arrival.heading(building, listener.feet) - listener.heading)
 }
 
-pub fn indoors(building: Building, arrivals: [Arrival], listener: Walker) -> Mix {
+// Straining to hear one player halves their loss in decibels, which keeps a distant one audible and
+// never makes a weaker route the louder. The others fade into the background.
+fn gain(arrival: Arrival, followed: Player?) -> F64 {
+  chosen = followed else return arrival.gain()
+  if arrival.player == chosen { arrival.gain().sqrt() * 1.3 } else { arrival.gain() * 0.1 }
+}
+
+pub fn indoors(
+  building: Building,
+  arrivals: [Arrival],
+  listener: Walker,
+  followed: Player? = none,
+) -> Mix {
   sources = arrivals.map(arrival => Source {
     player: arrival.player,
     band: arrival.band,
-    placement: Placement { gain: arrival.gain(), bearing: bearing(building, arrival, listener) },
+    placement: Placement {
+      gain: gain(arrival, followed),
+      bearing: bearing(building, arrival, listener),
+    },
   })
 
   Mix { sources, echo: echo_in(building.room_at(listener.cell).kind) }

@@ -19,7 +19,7 @@ fn finds_by_ear(house: Building, player: Player) -> Bool {
     walker.advance(house, open_doors, Intent { forward: 1.0 }, 0.1)
 
     is_stopped = (walker.feet - before.feet).length() < 0.1
-    if is_stopped and walker.door_in_reach(house) is some(door) { open_doors.add(door) }
+    if is_stopped and walker.door_in_reach(house) is some(nearby) { open_doors.add(nearby.door) }
     if is_stopped or walker.cell != before.cell {
       arrivals = hearing.listen(house, fabric, open_doors, walker.cell)
     }

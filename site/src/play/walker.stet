@@ -82,20 +82,24 @@ fn Walker.move_to(edit self, building: Building, open_doors: Set<Size>, goal: Po
 
 const arms_reach = 2.4
 
+// `bearing` is in radians to the right of where the listener is facing.
+pub data NearbyDoor { door: Size, bearing: F64, distance: F64 }
+
 // The door that the listener would open or close, which is whichever one nearby they face best.
-pub fn Walker.door_in_reach(self, building: Building) -> Size? {
-  var best: (Size, F64)? = none
+pub fn Walker.door_in_reach(self, building: Building) -> NearbyDoor? {
+  var nearby = List<NearbyDoor>()
   for cell in building.layout.surroundings(@cell, Set()) {
     for side in Direction.all {
       door = building.layout.exit(cell, side)?.door else continue
       offset = (space.threshold(building.layout.cells[cell], side) - @feet).flat()
-      aim = (offset.heading() - @heading).cos()
+      (bearing, distance) = (space.wrapped(offset.heading() - @heading), offset.length())
 
       // A door in the listener's own cell can be pulled shut behind them without turning round.
-      is_in_reach = cell == @cell or (offset.length() <= arms_reach and aim > 0.7)
-      if is_in_reach and aim > (best?.1 else -2.0) { best = (door, aim) }
+      if cell == @cell or (distance <= arms_reach and bearing.cos() > 0.7) {
+        nearby.push(NearbyDoor { door, bearing, distance })
+      }
     }
   }
 
-  best?.0
+  nearby.max_by(it => it.bearing.cos() - 0.3 * it.distance)
 }

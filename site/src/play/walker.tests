@@ -40,9 +40,9 @@ test "a door that's closed on you pushes you clear, and then holds" (side: Bool)
 }
 
 test "you can reach a door beside you whichever way you face, but not one that's far off" {
-  expect standing(7, :west).door_in_reach(cottage) == 0
+  expect standing(7, :west).door_in_reach(cottage)?.door == 0
   expect standing(6, :east).door_in_reach(cottage) is none
   nearer = after_walking(standing(6, :east), 0.3)
-  expect nearer.cell == 6 and nearer.door_in_reach(cottage) == 0
+  expect nearer.cell == 6 and nearer.door_in_reach(cottage)?.door == 0
   expect Walker { ..nearer, heading: 0.0 }.door_in_reach(cottage) is none
 }

@@ -62,7 +62,7 @@ fn play(context: AudioContext) {
 
   loop {
     amplifier.gain.set_target_at_time((F64(@volume) / 100.0).powi(2), context.current_time, 0.05)
-    mix = mixer.indoors(night.house, night.arrivals, night.listener)
+    mix = mixer.indoors(night.house, night.arrivals, night.listener, followed: night.followed)
     effects = night.take_effects()
     @seconds = await kept.run((edit it) => {
       it.set_mix(mix)

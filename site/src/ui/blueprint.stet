@@ -87,6 +87,10 @@ pub fn treads(building: Building) -> Text {
     .join("")
 }
 
+pub fn route(building: Building, cells: [Size]) -> Text {
+  "M" + cells.map(cell => mark_of(building, cell).text()).join("L")
+}
+
 pub fn door(building: Building, id: Size) -> Text {
   hung = building.doors[id]
   along(building.layout.cells[hung.cell], hung.side, 0.5)

@@ -1,10 +1,11 @@
 // The state of one night's search: the house, its doors, and where the listener is.
 import router
-import ../acoustics/hearing
+import ../acoustics/hearing { Arrival }
 import ../acoustics/transmission { Fabric }
 import ../audio/timbres { Effect }
 import ../house/architect
 import ../house/building { Building, HouseNumber }
+import ../music/player { Player }
 import ../play/notebook { Notebook }
 import ../play/walker { Intent, Walker }
 
@@ -18,6 +19,11 @@ pub var house: Building = architect.design(first_number())
 pub var listener = Walker(@house)
 pub var notes = Notebook()
 pub var open_doors = Set<Size>()
+
+// The player whom the listener is listening for, and the one whom they found last.
+pub var followed: Player? = none
+pub var last_found: Player? = none
+pub var is_ears_only = false
 
 // How far each door has swung, from 0 to 1.
 pub var swings = List.filled(@house.doors.size, 0.0)
@@ -52,8 +58,35 @@ pub fn advance(intent: Intent, seconds: F64) {
   @listener.advance(@house, @open_doors, intent, seconds)
   count_footsteps((@listener.feet - before).length())
   swing_doors(seconds)
-  if not @notes.visited.has(@cell) { @notes.visit(@house, @cell) }
+  if not @notes.visited.has(@cell) { explore() }
 }
+
+fn explore() {
+  missing = Player.all.filter(player => not @notes.found.has(player))
+  @notes.visit(@house, @cell)
+  newcomer = missing.first_where(player => @notes.found.has(player)) else return
+  @last_found = newcomer
+  if @followed == newcomer { @followed = none }
+  greet()
+}
+
+// The player who was found last is named on the screen for as long as this runs.
+pub action greet() {
+  restart if running
+
+  await sleep(5s)
+}
+
+pub fn arrivals_of(player: Player) -> List<Arrival> {
+  @arrivals.filter(arrival => arrival.player == player)
+}
+
+// Choosing the same player again goes back to hearing everyone.
+pub fn follow(player: Player) {
+  @followed = if @followed == player { none } else { player }
+}
+
+pub fn set_ears_only(is_on: Bool) { @is_ears_only = is_on }
 
 fn count_footsteps(meters: F64) {
   @meters_since_footstep += meters
@@ -72,7 +105,7 @@ fn swing_doors(seconds: F64) {
 pub fn turn(angle: F64) { @listener.turn(angle) }
 
 pub fn use_door() {
-  door = @door_in_reach else return
+  door = @door_in_reach?.door else return
   if @open_doors.has(door) {
     @open_doors.swap_remove(door)
     @effects.add(:door_closing)

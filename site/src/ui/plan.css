@@ -12,6 +12,14 @@
 .beam { fill: #ffe9b8; opacity: 0.5 }
 .you { fill: #fff; stroke: #0e0f18; stroke-width: 1.5 }
 
+.route { fill: none; stroke-linecap: round; stroke-linejoin: round }
+.route.low { stroke-width: 7; opacity: 0.35 }
+.route.middle { stroke-width: 1.2 }
+.route.high { stroke: #fff; stroke-width: 2.4; stroke-dasharray: 0 5 }
+
+.legend { display: flex; flex-wrap: wrap; gap: 0.2rem 0.6rem; color: var(--faint-ink); font-size: 0.8rem }
+.legend span { display: flex; align-items: center; gap: 0.2rem }
+
 .pin text { font-size: 11px; font-weight: 700; text-anchor: middle; stroke: #0e0f18; stroke-width: 3.5; stroke-linejoin: round; paint-order: stroke }
 .halo { opacity: 0 }
 

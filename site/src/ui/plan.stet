@@ -1,9 +1,17 @@
 // The plan of the building, which marks the listener and each player they've found.
+import ../acoustics/transmission { Band }
 import ../house/grid
 import ../house/space
 import ../music/player { Player }
 import ./blueprint
 import ./night
+
+// The plan shows the routes from one player, but never from one who hasn't been found.
+live traced: Player? = if night.followed is some(player) and night.notes.found.has(player) {
+  player
+} else {
+  night.last_found
+}
 
 pub view Plan() {
   <svg
@@ -13,11 +21,35 @@ pub view Plan() {
     aria-label="A plan of the four floors"
   >
     <Floors/>
+    if @traced is some(player) { <Routes player={player}/> }
     for player in Player.all {
       if night.notes.found.has(player) { <Pin player={player}/> }
     }
     <You/>
   </svg>
+  <div class="legend">
+    if @traced is some(player) {
+      <span>"From {player.person} to you:"</span>
+      for band in Band.all {
+        <span>
+          <svg viewBox="0 0 22 8" width="22" stroke={player.color} aria-hidden="true">
+            <path class="route {band.name}" d="M3 4h16"/>
+          </svg>
+          {band.label}
+        </span>
+      }
+    } else {
+      "Each player you find is marked here."
+    }
+  </div>
+}
+
+view Routes(player: Player) {
+  <g stroke={player.color}>
+    for arrival in night.arrivals_of(player) key arrival.band {
+      <path class="route {arrival.band.name}" d={blueprint.route(night.house, arrival.cells)}/>
+    }
+  </g>
 }
 
 view Floors() {

@@ -1,4 +1,4 @@
-.stage { position: relative; min-width: 0; min-height: 0; overflow: hidden; user-select: none }
+.stage { grid-area: stage; position: relative; min-width: 0; min-height: 0; overflow: hidden; user-select: none }
 
 canvas { position: absolute; inset: 0; width: 100%; height: 100% }
 
@@ -12,8 +12,29 @@ canvas { position: absolute; inset: 0; width: 100%; height: 100% }
   pointer-events: none;
 }
 
-.place, .door { position: absolute; z-index: 2 }
-.place { top: 1rem; left: 1.25rem; margin: 0; font: italic 1.25rem var(--font-heading); text-shadow: 0 1px 6px #000 }
+header, .greeting, .door { position: absolute; z-index: 2 }
+
+header {
+  inset: 1rem 1rem auto;
+  display: flex;
+  flex-wrap: wrap;
+  align-items: start;
+  justify-content: space-between;
+  gap: 0.5rem;
+  pointer-events: none;
+}
+
+.place { margin: 0; font: italic 1.25rem var(--font-heading); text-shadow: 0 1px 6px #000 }
+.greeting { inset: 3.5rem 1rem auto; display: grid; justify-content: center; pointer-events: none }
+
+.greeting p {
+  margin: 0;
+  padding: 0.5rem 1.4rem;
+  border-radius: 2rem;
+  background: #0d0c12e6;
+  font: italic clamp(1.1rem, 2.2vw, 1.75rem) var(--font-heading);
+}
+
 .door { bottom: 1.5rem; left: 50%; translate: -50% 0; border-radius: 2rem; background: #0d0c12d9; white-space: nowrap }
 
 @media (pointer: coarse) {

@@ -1,12 +1,14 @@
 // The view through the listener's eyes.
 import browser
 import ../house/space
+import ../play/walker { NearbyDoor }
 import ../scene/camera { Camera }
 import ../scene/painter { Shot }
 import ../scene/scenery
 import ./band
 import ./controls
 import ./night
+import ./readout { Readout }
 
 const eye_height = 1.55
 
@@ -57,12 +59,34 @@ fn shot(width: F64, height: F64) -> Shot {
 pub view Stage() {
   <section class="stage">
     <canvas role="img" aria-label="What you see" on.mount={await animate(element)}></canvas>
-    <p class="place">{night.house.place_name(night.cell)}</p>
-    if night.door_in_reach is some(door) {
-      <button class="door" on.click={night.use_door()}>
-        if night.open_doors.has(door) { "Close the door" } else { "Open the door" }
-        <kbd aria-hidden="true">"E"</kbd>
-      </button>
-    }
+    <header>
+      <p class="place" aria-live="polite">{night.house.place_name(night.cell)}</p>
+      if night.followed is some(player) and not night.is_ears_only { <Readout player={player}/> }
+    </header>
+    <div class="greeting" role="status">
+      if night.greet.running and night.last_found is some(player) {
+        <p style.color={player.color}>
+          "You found {player.person}, on the {player.instrument.lower_ascii()}"
+        </p>
+      }
+    </div>
+    if night.door_in_reach is some(nearby) { <DoorButton nearby={nearby}/> }
   </section>
+}
+
+// A door that's out of sight is named by its side, since there may be one on each.
+table whereabouts(degrees: Int) -> Str {
+  -45..=45   => ""
+  46..=135   => " on your right"
+  -135..=-46 => " on your left"
+  else       => " behind you"
+}
+
+view DoorButton(nearby: NearbyDoor) {
+  verb = if night.open_doors.has(nearby.door) { "Close" } else { "Open" }
+
+  <button class="door" on.click={night.use_door()}>
+    "{verb} the door{whereabouts(nearby.bearing.to_degrees().to_int_clamped())}"
+    <kbd aria-hidden="true">"E"</kbd>
+  </button>
 }

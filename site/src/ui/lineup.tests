@@ -1,0 +1,70 @@
+import test_tabs { BrowserTab, css, wait }
+import ./driver { enter, hold, house, text_of, walk_to_room }
+
+with test_tabs
+
+fn arrows(tab: BrowserTab) -> List<Text> {
+  [1, 2, 3].map(row => tab.name_of(css(".readout li:nth-child({row}) .arrow")))
+}
+
+// The pianist is one floor down, behind the stairwell's wall. On foot that's nine cells, and one of
+// those steps is through a closed door.
+test "the readout gives each band's way, level and direction" {
+  tab = enter()
+  tab.press("3")
+  expect text_of(tab, "[aria-pressed=true] strong") == "Piano"
+  expect text_of(tab, ".way")
+    == "Lows through a wall | Mids up the stairs from below | Highs up the stairs from below"
+  expect text_of(tab, ".level") == "−6.0 dB | −13.4 dB | −13.8 dB"
+  expect tab.attribute(css("[aria-pressed=true] i:last-child"), "style") == "width: 77%;"
+  expect arrows(tab)[2] == "left"
+  hold(tab, "left", 700ms)
+  expect arrows(tab)[2] == "ahead"
+}
+
+test "choosing a player twice goes back to everyone, and holding their key counts once" {
+  tab = enter()
+  tab.click(css(".lineup button", showing: "Drums"))
+  expect tab.count(css(".readout")) == 1
+  tab.key_down("2")
+  tab.key_repeat("2")
+  expect tab.count(css(".readout")) == 0 and tab.count(css("[aria-pressed=true]")) == 0
+}
+
+// The drummer is two cells beyond the door of 4A.
+test "opening a door makes a player louder, and closing it puts them back" {
+  tab = enter()
+  tab.press("2")
+  hold(tab, "w", 1500ms)
+  hold(tab, "d", 200ms)
+  expect text_of(tab, ".level") == "−5.3 dB | −8.6 dB | −10.2 dB"
+  tab.press("e")
+  expect text_of(tab, ".level") == "−2.7 dB | −2.4 dB | −1.8 dB"
+  tab.press("e")
+  expect text_of(tab, ".level") == "−5.3 dB | −8.6 dB | −10.2 dB"
+}
+
+test "finding the player you're following names them, and lets you hear everyone again" {
+  tab = enter()
+  tab.press("2")
+  expect tab.count(css(".plan .route")) == 0
+  _ = walk_to_room(tab, 0, house.seat(:drums))
+  expect text_of(tab, ".greeting p") == "You found Mina, on the drums"
+  expect text_of(tab, ".lineup small") == "Not found | Mina, 4A | Not found | Not found | Not found"
+  expect tab.count(css("[aria-pressed=true]")) == 0
+
+  // Following someone else doesn't give their room away, so the route still starts at the drums.
+  tab.press("1")
+  route = tab.attribute(css(".plan .route.high"), "d") else ""
+  expect route.starts_with("M122.0 80.8L") and route.ends_with("L150.8 66.4")
+  wait(5s)
+  expect text_of(tab, ".greeting p") == ""
+}
+
+test "Ears only hides the meters and the readout" {
+  tab = enter()
+  tab.press("1")
+  expect tab.count(css(".readout, .meters")) == 6
+  tab.click("Ears only")
+  expect tab.count(css(".readout, .meters")) == 0
+}
