@@ -1,20 +1,19 @@
 // Paints what the listener sees, a cell at a time, from the furthest to the nearest.
 import browser
-import math { tau }
 import ../house/building { Building }
 import ../house/grid { Direction }
 import ../house/space { Point }
 import ../music/player { Player }
 import ./camera { Camera }
 import ./doors
-import ./figures
 import ./light { Light }
-import ./scenery { Scenery, Sign }
+import ./scenery { Scenery }
 import ./shapes { Face, Wall }
-import ./surfaces
+import ./sprites { paint_lamp, paint_player, paint_sign, paint_trace }
+import ./traces { Trace }
 
 // The things that change from one frame to the next.
-pub data Shot { camera: Camera, cell: Size, swings: List<F64>, beats: F64 }
+pub data Shot { camera: Camera, cell: Size, swings: List<F64>, beats: F64, traces: List<Trace> }
 
 pub fn paint(pen: CanvasRenderingContext2D, building: Building, dressing: [Scenery], shot: Shot) {
   lens = shot.camera
@@ -28,6 +27,10 @@ pub fn paint(pen: CanvasRenderingContext2D, building: Building, dressing: [Scene
     if dressing[cell].lamp is some(bulb) { paint_lamp(pen, lens, bulb) }
     if building.seats.find(cell) is some(seat) {
       paint_player(pen, lens, Player.all[seat], building.center(cell), shot.beats)
+    }
+
+    for mark in shot.traces {
+      if mark.cell == cell { paint_trace(pen, lens, mark) }
     }
   }
 }
@@ -98,74 +101,4 @@ fn shading_along(
   }
 
   gradient
-}
-
-fn paint_sign(pen: CanvasRenderingContext2D, lens: Camera, lights: [Light], sign: Sign) {
-  middle = sign.wall.at(0.0, surfaces.door_height + 0.22)
-  if (lens.eye - middle).dot(sign.wall.out) <= 0.0 { return }
-  left = lens.pixel(middle - sign.wall.across * 0.1) else return
-  right = lens.pixel(middle + sign.wall.across * 0.1) else return
-
-  // After this, the pen's units are centimeters on the wall.
-  pen.save()
-  pen.transform(
-    (right.x - left.x) / 20.0,
-    (right.y - left.y) / 20.0,
-    0,
-    (left.scale + right.scale) / 200.0,
-    left.x,
-    left.y,
-  )
-  pen.font = "bold 24px Georgia, serif"
-  pen.text_align = :center
-  pen.fill_style = light.hex(0xffe2a0).under(light.total_on(lights, middle) * 1.3).css()
-  pen.fill_text(sign.text, 10, 0)
-  pen.restore()
-}
-
-// A player is a flat drawing that always faces the listener.
-fn paint_player(
-  pen: CanvasRenderingContext2D,
-  lens: Camera,
-  player: Player,
-  feet: Point,
-  beats: F64,
-) {
-  at = lens.pixel(feet) else return
-  pen.save()
-  pen.transform(at.scale / 100.0, 0, 0, at.scale / 100.0, at.x, at.y)
-  pen.line_cap = :round
-  pen.line_join = :round
-  for shape in figures.figure(player, beats) {
-    if shape.width is some(width) {
-      pen.stroke_style = shape.color
-      pen.line_width = width
-      pen.stroke(Path2D(shape.path))
-    } else {
-      pen.fill_style = shape.color
-      pen.fill(Path2D(shape.path))
-    }
-  }
-
-  pen.restore()
-}
-
-fn paint_lamp(pen: CanvasRenderingContext2D, lens: Camera, bulb: Point) {
-  at = lens.pixel(bulb) else return
-  pen.save()
-  pen.transform(at.scale, 0, 0, at.scale, at.x, at.y)
-  pen.fill_style = "#2a1d12"
-  pen.fill_rect(-0.008, -0.45, 0.016, 0.4)
-  pen.fill_rect(-0.04, -0.14, 0.08, 0.06)
-  halo = pen.create_radial_gradient(0, 0, 0, 0, 0, 0.45)
-  halo.add_color_stop(0, "#fffbe8")
-  halo.add_color_stop(0.22, "#ffe3a6")
-  halo.add_color_stop(0.24, "#ffc97866")
-  halo.add_color_stop(0.55, "#ffb95e1c")
-  halo.add_color_stop(1, "#ffb95e00")
-  pen.fill_style = halo
-  pen.begin_path()
-  pen.arc(0, 0, 0.45, 0, tau)
-  pen.fill()
-  pen.restore()
 }

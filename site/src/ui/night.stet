@@ -38,6 +38,9 @@ pub live floor = @house.spot(@cell).floor
 pub live arrivals = hearing.listen(@house, @fabric, @open_doors, @cell)
 pub live door_in_reach = @listener.door_in_reach(@house)
 
+// The player whose sound is shown as well as heard.
+pub live hinted: Player? = if @is_ears_only { none } else { @followed }
+
 // A link can name a house, so that two people can search the same one.
 fn first_number() -> HouseNumber {
   linked = router.query("house")?.to_int()

@@ -5,6 +5,7 @@ import ../play/walker { NearbyDoor }
 import ../scene/camera { Camera }
 import ../scene/painter { Shot }
 import ../scene/scenery
+import ../scene/traces
 import ./band
 import ./controls
 import ./night
@@ -42,6 +43,7 @@ fn fit(canvas: HTMLCanvasElement) {
 fn shot(width: F64, height: F64) -> Shot {
   listener = night.listener
   eye = listener.feet + space.up(eye_height)
+  hinted = night.arrivals.filter(arrival => arrival.player == night.hinted)
   Shot {
     camera: Camera {
       eye,
@@ -53,6 +55,7 @@ fn shot(width: F64, height: F64) -> Shot {
     cell: listener.cell,
     swings: night.swings,
     beats: band.beats,
+    traces: hinted.flat_map(arrival => traces.of(night.house, arrival, band.beats)),
   }
 }
 
@@ -61,7 +64,7 @@ pub view Stage() {
     <canvas role="img" aria-label="What you see" on.mount={await animate(element)}></canvas>
     <header>
       <p class="place" aria-live="polite">{night.house.place_name(night.cell)}</p>
-      if night.followed is some(player) and not night.is_ears_only { <Readout player={player}/> }
+      if night.hinted is some(player) { <Readout player={player}/> }
     </header>
     <div class="greeting" role="status">
       if night.greet.running and night.last_found is some(player) {
