@@ -46,3 +46,9 @@ aside input[type="range"] { width: 6rem }
 }
 
 .outdoors > svg { position: absolute; inset: 0; width: 100%; height: 100% }
+
+/* On a phone that's held upright, the plan goes under the picture. */
+@media (max-width: 44rem) and (orientation: portrait) {
+  main { grid-template: "stage" 64dvh "band" auto "plan" 1fr / minmax(0, 1fr); height: auto; min-height: 100dvh }
+  aside { border-top: 1px solid var(--line); border-left: 0 }
+}

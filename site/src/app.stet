@@ -51,6 +51,9 @@ view Indoors() {
           step="5"
           value={band.volume}
           on.input={band.set_volume(value)}
+          // The arrows work the slider for someone who tabs to it, but go on walking after a click.
+          on.keydown={if event.key.starts_with("Arrow") { event.stop_propagation() }}
+          on.click={Window.focus("stage")}
         />
       </label>
       <label>

@@ -1,5 +1,5 @@
 import test_tabs { css, wait }
-import ./ui/driver { enter, hold, place }
+import ./ui/driver { enter, hold, place, you }
 
 with test_tabs
 
@@ -23,4 +23,61 @@ test "a door keeps you out until you open it" {
   tab.press("e")
   hold(tab, "a", 1s)
   expect place(tab) == "Apartment 4A, kitchen"
+}
+
+test "dragging the picture turns, and the pointer does nothing once it's let go" {
+  tab = enter()
+  width = tab.bounding_box(css("canvas")).width
+  tab.point_at(css("canvas"), width * 0.75, 300.0)
+  tab.pointer_down()
+  tab.point_at(css("canvas"), width * 0.25, 300.0)
+  tab.pointer_up()
+  tab.point_at(css("canvas"), width * 0.9, 300.0)
+  hold(tab, "up", 1s)
+  expect place(tab) == "Stairs between 3 and 4"
+}
+
+test "the pad walks until it's let go, even if the pointer has slid off or a touch is interrupted" {
+  tab = enter()
+  start = you(tab)
+  tab.hover("Walk forward")
+  tab.pointer_down()
+  wait(500ms)
+  tab.point_at(css("canvas"), 400.0, 300.0)
+  tab.pointer_up()
+  tab.finger_down("Walk forward", 20.0, 20.0)
+  wait(500ms)
+  tab.cancel_touch()
+  stopped = you(tab)
+  wait(500ms)
+  expect stopped.x > start.x + 25.0 and you(tab) == stopped
+}
+
+test "two keys for the same move are no faster, and it goes on until both are let go" {
+  tab = enter()
+  tab.key_down("w")
+  hold(tab, "up", 500ms)
+  wait(500ms)
+
+  // A second's walk is 2.6 m, and the plan has 11.6 units to the meter.
+  expect (you(tab).x - 110.0).is_near(30.16, 0.1)
+}
+
+test "the arrows set the volume after tabbing to it, but walk after clicking it" {
+  tab = enter()
+  tab.press_in("Volume", "left")
+  expect tab.value("Volume") == "80"
+  tab.click("Volume")
+  volume = tab.value("Volume")
+  hold(tab, "up", 500ms)
+  expect tab.value("Volume") == volume and you(tab).x > 120.0
+}
+
+test "it fits a phone" {
+  tab = enter()
+  tab.resize(360, 740)
+  tab.press("3")
+  hold(tab, "w", 1500ms)
+  expect not tab.overflows_horizontally(css("html, .lineup button, .readout"))
+  expect not tab.bounding_box(css(".door")).overlaps(tab.bounding_box("Walk forward"))
 }

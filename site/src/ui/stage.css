@@ -1,6 +1,6 @@
-.stage { grid-area: stage; position: relative; min-width: 0; min-height: 0; overflow: hidden; user-select: none }
+.stage { grid-area: stage; position: relative; min-width: 0; min-height: 0; overflow: hidden; outline: none; -webkit-user-select: none; user-select: none }
 
-canvas { position: absolute; inset: 0; width: 100%; height: 100% }
+canvas { position: absolute; inset: 0; width: 100%; height: 100%; cursor: grab; touch-action: none }
 
 /* This darkens the corners, as if the lantern didn't reach them. */
 .stage::before {
@@ -37,6 +37,13 @@ header {
 
 .door { bottom: 1.5rem; left: 50%; translate: -50% 0; border-radius: 2rem; background: #0d0c12d9; white-space: nowrap }
 
+.tips { padding: 0.5rem 0.8rem; border-radius: 0.4rem; background: #0d0c12cc; color: #cfc9d2 }
+.tips p { margin: 0.15rem 0 }
+
 @media (pointer: coarse) {
-  .door kbd { display: none }
+  .door kbd, .keys { display: none }
+}
+
+@media (max-width: 60rem) {
+  .door { inset: auto 1rem 4.4rem auto; translate: none; min-height: 2.75rem }
 }

@@ -17,6 +17,7 @@ live dressing = scenery.dress(night.house)
 
 fn animate(canvas: HTMLCanvasElement) {
   pen = canvas.get_context("2d") else return
+  controls.let_go()
   var last_frame = await Window.next_frame()
   loop {
     now = await Window.next_frame()
@@ -60,11 +61,15 @@ fn shot(width: F64, height: F64) -> Shot {
 }
 
 pub view Stage() {
-  <section class="stage">
-    <canvas role="img" aria-label="What you see" on.mount={await animate(element)}></canvas>
+  <section class="stage" id="stage" tabindex="-1" on.pointerup={band.wake()}>
+    <Picture/>
     <header>
       <p class="place" aria-live="polite">{night.house.place_name(night.cell)}</p>
-      if night.hinted is some(player) { <Readout player={player}/> }
+      if night.hinted is some(player) {
+        <Readout player={player}/>
+      } else if night.last_found is none {
+        <Tips/>
+      }
     </header>
     <div class="greeting" role="status">
       if night.greet.running and night.last_found is some(player) {
@@ -74,7 +79,38 @@ pub view Stage() {
       }
     </div>
     if night.door_in_reach is some(nearby) { <DoorButton nearby={nearby}/> }
+    <controls.Pad/>
   </section>
+}
+
+// Dragging right across the picture turns the listener this far.
+const radians_across = 3.2
+
+view Picture() {
+  var dragging: Int? = none
+
+  <canvas
+    role="img"
+    aria-label="What you see"
+    on.mount={await animate(element)}
+    on.pointerdown={if event.button == 0 { @dragging = event.id }}
+    on.pointermove={
+      if @dragging == event.id { night.turn(event.dx / event.width * radians_across) }
+    }
+    on.pointerup={if @dragging == event.id { @dragging = none }}
+    on.pointercancel={@dragging = none}
+  ></canvas>
+}
+
+view Tips() {
+  <div class="tips">
+    <p class="keys">"Walk with the arrows or " <kbd>"WASD"</kbd> ", and drag to look round."</p>
+    <p>
+      "Choose a player below"
+      <span class="keys">", or press " <kbd>"1"</kbd> " to " <kbd>"5"</kbd> ","</span>
+      " to pick out their sound."
+    </p>
+  </div>
 }
 
 // A door that's out of sight is named by its side, since there may be one on each.
