@@ -5,6 +5,7 @@ import ./ui/controls
 import ./ui/lineup { Lineup }
 import ./ui/night
 import ./ui/plan { Plan }
+import ./ui/roof { Roof }
 import ./ui/stage { Stage }
 import ./ui/street { Street }
 
@@ -27,6 +28,7 @@ view Page() {
     match night.phase {
       :street => <Street/>
       :indoors => <Indoors/>
+      :roof => <Roof/>
     }
   </main>
 }

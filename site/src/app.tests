@@ -28,11 +28,11 @@ test "a door keeps you out until you open it" {
 test "dragging the picture turns, and the pointer does nothing once it's let go" {
   tab = enter()
   width = tab.bounding_box(css("canvas")).width
-  tab.point_at(css("canvas"), width * 0.75, 300.0)
+  tab.point_at(css("canvas"), width * 0.75, 200.0)
   tab.pointer_down()
-  tab.point_at(css("canvas"), width * 0.25, 300.0)
+  tab.point_at(css("canvas"), width * 0.25, 200.0)
   tab.pointer_up()
-  tab.point_at(css("canvas"), width * 0.9, 300.0)
+  tab.point_at(css("canvas"), width * 0.9, 200.0)
   hold(tab, "up", 1s)
   expect place(tab) == "Stairs between 3 and 4"
 }
@@ -43,7 +43,7 @@ test "the pad walks until it's let go, even if the pointer has slid off or a tou
   tab.hover("Walk forward")
   tab.pointer_down()
   wait(500ms)
-  tab.point_at(css("canvas"), 400.0, 300.0)
+  tab.point_at(css("canvas"), 400.0, 200.0)
   tab.pointer_up()
   tab.finger_down("Walk forward", 20.0, 20.0)
   wait(500ms)

@@ -4,8 +4,10 @@ import ./grid { Direction, Spot }
 import ./layout { Layout }
 import ./space { Point }
 
+pub const house_count = 999
+
 // Each house on the street has its own layout, which its number decides.
-pub type HouseNumber = Int where 1 <= it <= 999, "The houses are numbered from 1 to 999."
+pub type HouseNumber = Int where 1 <= it <= house_count
 
 pub type RoomKind = hall | stairwell | parlor | kitchen | bedroom | study
 

@@ -1,5 +1,6 @@
 // Turns what reaches the listener into what the engine should play.
 import ../acoustics/hearing { Arrival }
+import ../acoustics/transmission { Band }
 import ../audio/ears { Placement }
 import ../audio/engine { Mix, Source }
 import ../house/building { Building, RoomKind }
@@ -42,4 +43,14 @@ pub fn indoors(
   })
 
   Mix { sources, echo: echo_in(building.room_at(listener.cell).kind) }
+}
+
+// On the roof the players stand in a row, from left to right.
+pub fn on_the_roof() -> Mix {
+  sources = Player.all.flat_map(player => {
+    placement = Placement { gain: 0.85, bearing: F64(Int(player) - 2) * 0.3 }
+    Band.all.map(band => Source { player, band, placement })
+  })
+
+  Mix { sources, echo: 0.1 }
 }

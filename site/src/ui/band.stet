@@ -1,7 +1,7 @@
 // The performance. The engine lives on the browser's audio thread, and this keeps its mix current.
 import browser
 import sound
-import ../audio/engine { Engine }
+import ../audio/engine { Engine, Mix }
 import ../music/arranger
 import ../music/conductor { SampleRate }
 import ../play/mixer
@@ -18,7 +18,16 @@ live music = arranger.arrange(night.house.number)
 pub live beats = @seconds * F64(@music.tempo) / 60.0
 
 // The engine's clock corrects this, but the players go on moving even if there's no sound.
-pub fn advance(by: F64) { @seconds += by }
+task keep_time {
+  run while night.phase != :street
+
+  var last_frame = await Window.next_frame()
+  loop {
+    now = await Window.next_frame()
+    @seconds += (now - last_frame) / 1000.0
+    last_frame = now
+  }
+}
 
 pub fn set_volume(percent: Int) { @volume = percent }
 
@@ -62,14 +71,21 @@ fn play(context: AudioContext) {
 
   loop {
     amplifier.gain.set_target_at_time((F64(@volume) / 100.0).powi(2), context.current_time, 0.05)
-    mix = mixer.indoors(night.house, night.arrivals, night.listener, followed: night.followed)
+    mix = current_mix()
     effects = night.take_effects()
-    @seconds = await kept.run((edit it) => {
+    played = await kept.run((edit it) => {
       it.set_mix(mix)
       for effect in effects { it.play(effect) }
       it.seconds()
     })
 
+    // The engine's clock moves in blocks, so following it exactly would make the picture jitter.
+    if not @seconds.is_near(played, 0.06) { @seconds = played }
     await sleep(30ms)
   }
+}
+
+fn current_mix() -> Mix {
+  if night.phase == :roof { return mixer.on_the_roof() }
+  mixer.indoors(night.house, night.arrivals, night.listener, followed: night.followed)
 }

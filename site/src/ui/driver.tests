@@ -12,6 +12,9 @@ pub const house = architect.design(12)
 
 pub fn enter() -> BrowserTab {
   tab = open_tab("/?house=12")
+
+  // A small window and few frames keep the tests quick.
+  tab.resize(800, 520)
   tab.set_frame_rate(10)
   tab.click("Put on headphones and go in")
   wait(200ms)

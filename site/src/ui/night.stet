@@ -4,7 +4,7 @@ import ../acoustics/hearing { Arrival }
 import ../acoustics/transmission { Fabric }
 import ../audio/timbres { Effect }
 import ../house/architect
-import ../house/building { Building, HouseNumber }
+import ../house/building { Building, HouseNumber, house_count }
 import ../music/player { Player }
 import ../play/notebook { Notebook }
 import ../play/walker { Intent, Walker }
@@ -12,13 +12,17 @@ import ../play/walker { Intent, Walker }
 const swing_seconds = 0.45
 const stride_meters = 1.1
 
-pub type Phase = street | indoors
+pub type Phase = street | indoors | roof
 
 pub var phase = Phase.street
 pub var house: Building = architect.design(first_number())
 pub var listener = Walker(@house)
 pub var notes = Notebook()
 pub var open_doors = Set<Size>()
+
+// These two stop counting once the whole band has been found.
+pub var seconds_searching = 0.0
+pub var doors_tried = Set<Size>()
 
 // The player whom the listener is listening for, and the one whom they found last.
 pub var followed: Player? = none
@@ -47,7 +51,7 @@ fn first_number() -> HouseNumber {
   if linked is some(number) and HouseNumber.of(number) is some(valid) {
     valid
   } else {
-    1 + Random.below(999)
+    1 + Random.below(house_count)
   }
 }
 
@@ -56,7 +60,23 @@ pub fn go_in() {
   router.replace("?house={@house.number}")
 }
 
+pub fn go_to_the_roof() { @phase = :roof }
+
+pub fn go_to_another_house() {
+  @house = architect.design((@house.number + Random.below(house_count - 1)) % house_count + 1)
+  @listener = Walker(@house)
+  @notes = Notebook()
+  @open_doors = Set()
+  @swings = List.filled(@house.doors.size, 0.0)
+  @seconds_searching = 0.0
+  @doors_tried = Set()
+  @followed = none
+  @last_found = none
+  go_in()
+}
+
 pub fn advance(intent: Intent, seconds: F64) {
+  if not @notes.is_complete() { @seconds_searching += seconds }
   before = copy @listener.feet
   @listener.advance(@house, @open_doors, intent, seconds)
   count_footsteps((@listener.feet - before).length())
@@ -115,6 +135,7 @@ pub fn use_door() {
   } else {
     @open_doors.add(door)
     @effects.add(:door_opening)
+    if not @notes.is_complete() { @doors_tried.add(door) }
   }
 }
 

@@ -12,7 +12,7 @@ canvas { position: absolute; inset: 0; width: 100%; height: 100%; cursor: grab; 
   pointer-events: none;
 }
 
-header, .greeting, .door { position: absolute; z-index: 2 }
+header, .greeting, .door, .encore { position: absolute; z-index: 2 }
 
 header {
   inset: 1rem 1rem auto;
@@ -36,6 +36,8 @@ header {
 }
 
 .door { bottom: 1.5rem; left: 50%; translate: -50% 0; border-radius: 2rem; background: #0d0c12d9; white-space: nowrap }
+
+.encore { bottom: 8rem; left: 50%; translate: -50% 0; min-height: 2.75rem; padding-inline: 1.25rem; border-radius: 2rem; white-space: nowrap }
 
 .tips { padding: 0.5rem 0.8rem; border-radius: 0.4rem; background: #0d0c12cc; color: #cfc9d2 }
 .tips p { margin: 0.15rem 0 }

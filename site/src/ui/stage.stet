@@ -25,7 +25,6 @@ fn animate(canvas: HTMLCanvasElement) {
     // A hidden tab gets no frames, so a long gap counts as a short one.
     seconds = min(now - last_frame, 125.0) / 1000.0
     night.advance(controls.intent(), seconds)
-    band.advance(seconds)
     last_frame = now
     fit(canvas)
     painter.paint(pen, night.house, @dressing, shot(F64(canvas.width), F64(canvas.height)))
@@ -78,6 +77,11 @@ pub view Stage() {
         </p>
       }
     </div>
+    if night.notes.is_complete() {
+      <button class="primary encore" on.click={night.go_to_the_roof()}>
+        "That's all five. Go up to the roof"
+      </button>
+    }
     if night.door_in_reach is some(nearby) { <DoorButton nearby={nearby}/> }
     <controls.Pad/>
   </section>

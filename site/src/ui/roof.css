@@ -1,0 +1,17 @@
+.ending {
+  position: relative;
+  display: grid;
+  gap: 1rem;
+  place-self: start center;
+  justify-items: center;
+  margin: 9vh 1.5rem 0;
+  font-size: 1.125rem;
+  text-align: center;
+}
+
+h1 { margin: 0; font-size: clamp(2.25rem, min(6vw, 10vh), 4.5rem); font-weight: 400; line-height: 1 }
+p { margin: 0 }
+button { min-height: 2.75rem; padding-inline: 1.25rem; border-radius: 2rem }
+circle { fill: #ffe3a6; stroke: #ffc9782e; stroke-width: 16 }
+
+.row { justify-content: center }

@@ -1,0 +1,39 @@
+import test_tabs { css, wait }
+import ../music/player { Player }
+import ./driver { enter, house, place, text_of, walk_to_room }
+
+with test_tabs
+
+const encore = "That's all five. Go up to the roof"
+
+test "a whole night: find all five, go up to the roof, and start again in another house" {
+  set_time_limit(10m)
+  tab = enter()
+  var at: Size = 0
+  for player in [Player.drums, :piano, :vibes, :bass, :sax] {
+    expect not tab.is_visible(encore)
+    at = walk_to_room(tab, at, house.seat(player))
+  }
+
+  expect text_of(tab, ".pin") == "Double bass | Drums | Piano | Vibraphone | Saxophone"
+  expect text_of(tab, ".lineup small") == "Otis, 1F | Mina, 4A | Yusuf, 3E | Ines, 2E | Dot, 1D"
+  tab.click(encore)
+
+  // That was 44 cells at 0.77 seconds each, and 1.4 seconds of turning at each door.
+  summary = text_of(tab, ".ending p")
+  expect summary == "You found the band at 12 Cadence Street in 0:42, and opened 6 doors."
+
+  // Wandering afterward doesn't spoil the result.
+  tab.click("Go back inside")
+  wait(2s)
+  expect place(tab) == "Apartment 1D, parlor"
+  tab.click(encore)
+  expect text_of(tab, ".ending p") == summary
+
+  tab.click("Try another house")
+  wait(300ms)
+  number = tab.address().strip_prefix("/?house=") else ""
+  expect number != "12" and text_of(tab, "h1") == "{number} Cadence Street"
+  expect tab.is_visible("0 of 5 found") and place(tab) == "Floor 4, hall"
+  expect tab.count(css(".pin, .doorway.open, .plan .route, .greeting p, .encore")) == 0
+}
