@@ -32,7 +32,7 @@ small { color: var(--faint-ink) }
 .meters i:last-child { height: 1px }
 
 @container (max-width: 54rem) {
-  button { grid-template-columns: minmax(0, 1fr); padding: 0.6rem 0.25rem; font-size: clamp(0.62rem, 2.8cqw, 0.85rem) }
+  button { grid-template-columns: minmax(0, 1fr); padding: 0.6rem clamp(0.25rem, 5cqw - 0.9rem, 1rem); font-size: clamp(0.62rem, 2.8cqw, 0.85rem) }
   button svg { display: none }
   small { font-size: inherit }
 }

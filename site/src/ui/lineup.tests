@@ -57,6 +57,7 @@ test "finding the player you're following names them, and lets you hear everyone
   tab.press("1")
   route = tab.attribute(css(".plan .route.high"), "d") else ""
   expect route.starts_with("M122.0 80.8L") and route.ends_with("L150.8 66.4")
+  expect not tab.bounding_box(css(".greeting p")).overlaps(tab.bounding_box(css(".readout")))
   wait(5s)
   expect text_of(tab, ".greeting p") == ""
 }

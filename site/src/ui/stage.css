@@ -12,7 +12,7 @@ canvas { position: absolute; inset: 0; width: 100%; height: 100%; cursor: grab; 
   pointer-events: none;
 }
 
-header, .greeting, .door, .encore { position: absolute; z-index: 2 }
+header, .door, .encore { position: absolute; z-index: 2 }
 
 header {
   inset: 1rem 1rem auto;
@@ -25,7 +25,7 @@ header {
 }
 
 .place { margin: 0; font: italic 1.25rem var(--font-heading); text-shadow: 0 1px 6px #000 }
-.greeting { inset: 3.5rem 1rem auto; display: grid; justify-content: center; pointer-events: none }
+.greeting { flex-basis: 100%; display: grid; justify-content: center }
 
 .greeting p {
   margin: 0;

@@ -69,14 +69,8 @@ pub view Stage() {
       } else if night.last_found is none {
         <Tips/>
       }
+      <Greeting/>
     </header>
-    <div class="greeting" role="status">
-      if night.greet.running and night.last_found is some(player) {
-        <p style.color={player.color}>
-          "You found {player.person}, on the {player.instrument.lower_ascii()}"
-        </p>
-      }
-    </div>
     if night.notes.is_complete() {
       <button class="primary encore" on.click={night.go_to_the_roof()}>
         "That's all five. Go up to the roof"
@@ -104,6 +98,16 @@ view Picture() {
     on.pointerup={if @dragging == event.id { @dragging = none }}
     on.pointercancel={@dragging = none}
   ></canvas>
+}
+
+view Greeting() {
+  <div class="greeting" role="status">
+    if night.greet.running and night.last_found is some(player) {
+      <p style.color={player.color}>
+        "You found {player.person}, on the {player.instrument.lower_ascii()}"
+      </p>
+    }
+  </div>
 }
 
 view Tips() {
