@@ -1,5 +1,5 @@
-import test_tabs { css, wait }
-import ./ui/driver { enter, hold, place, you }
+import test_tabs { css, open_tab, wait }
+import ./ui/driver { enter, hold, place, text_of, you }
 
 with test_tabs
 
@@ -80,4 +80,25 @@ test "it fits a phone" {
   hold(tab, "w", 1500ms)
   expect not tab.overflows_horizontally(css("html, .lineup button, .readout"))
   expect not tab.bounding_box(css(".door")).overlaps(tab.bounding_box("Walk forward"))
+}
+
+test "a link names a house, which can be swapped for another before going in" {
+  tab = open_tab("/?house=12")
+  expect text_of(tab, ".when") == "2 a.m., 12 Cadence Street"
+  tab.click("Try another house")
+  number = text_of(tab, ".outdoors text")
+  tab.click("Put on headphones and go in")
+  expect number != "12" and tab.address() == "/?house={number}"
+}
+
+test "a link to a house that doesn't exist leads to one that does" {
+  tab = open_tab("/?house={each("0", "1000", "attic")}")
+  expect text_of(tab, ".outdoors text").to_int() is some(1..=999)
+}
+
+test "nothing that's pressed at random breaks the page" {
+  set_time_limit(5m)
+  tab = enter()
+  tab.run_random_steps(30)
+  expect tab.count(css("h1")) == 1
 }

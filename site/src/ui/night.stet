@@ -62,7 +62,7 @@ pub fn go_in() {
 
 pub fn go_to_the_roof() { @phase = :roof }
 
-pub fn go_to_another_house() {
+pub fn choose_another_house() {
   @house = architect.design((@house.number + Random.below(house_count - 1)) % house_count + 1)
   @listener = Walker(@house)
   @notes = Notebook()
@@ -72,7 +72,6 @@ pub fn go_to_another_house() {
   @doors_tried = Set()
   @followed = none
   @last_found = none
-  go_in()
 }
 
 pub fn advance(intent: Intent, seconds: F64) {

@@ -30,7 +30,14 @@ pub view Roof() {
         "You found the band at {night.house.number} Cadence Street in {time}, and opened {doors}."
       </p>
       <div class="row">
-        <button class="primary" autofocus on.click={night.go_to_another_house()}>
+        <button
+          class="primary"
+          autofocus
+          on.click={
+            night.choose_another_house()
+            night.go_in()
+          }
+        >
           "Try another house"
         </button>
         <button on.click={night.go_in()}>"Go back inside"</button>

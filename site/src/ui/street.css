@@ -12,7 +12,7 @@
 
 h1 { margin: 0; font-size: clamp(2.5rem, min(6.5vw, 12vh), 5.5rem); font-weight: 400; line-height: 0.95 }
 p { margin: 0 }
-button { min-height: 3rem; margin-top: 0.5rem; padding-inline: 1.4rem; border-radius: 2rem; font-size: 1rem }
+.primary { min-height: 3rem; margin-top: 0.5rem; padding-inline: 1.4rem; border-radius: 2rem; font-size: 1rem }
 text { fill: #37242c; font: 700 24px var(--font-heading); text-anchor: middle }
 
 .when { color: #f0b95a; font: italic 1.25rem var(--font-heading) }

@@ -30,6 +30,7 @@ pub view Street() {
       >
         <Icon name={icons.headphones}/>"Put on headphones and go in"
       </button>
+      <button class="link" on.click={night.choose_another_house()}>"Try another house"</button>
     </div>
   </section>
 }
