@@ -21,15 +21,15 @@ pub fn best_routes(
 }
 
 // The most telling thing that a sound passes on its way.
-pub table Way  | words: Str                   | rise: F64 {
-  floor        | "through the floor"          | -1.0
-  ceiling      | "through the ceiling"        | 1.0
-  wall         | "through a wall"             | 0.0
-  stairs_below | "up the stairs from below"   | -0.4
-  stairs_above | "down the stairs from above" | 0.4
-  shut_door    | "through a closed door"      | 0.0
-  open_door    | "through an open door"       | 0.0
-  direct       | "in this room"               | 0.0
+pub table Way  | words: Str {
+  floor        | "through the floor"
+  ceiling      | "through the ceiling"
+  wall         | "through a wall"
+  stairs_below | "up the stairs from below"
+  stairs_above | "down the stairs from above"
+  shut_door    | "through a closed door"
+  open_door    | "through an open door"
+  direct       | "in this room"
 }
 
 // One band of one player. `cells` runs from the player's to the listener's.

@@ -56,3 +56,22 @@ test "closing a house's doors one by one never makes anything louder" (
     before = after
   }
 }
+
+test "from another floor, lows mostly come through it and highs nearly always take the stairs" {
+  var lows = List<Way>(), highs = List<Way>()
+  for number in 1..=10 {
+    house = architect.design(number)
+    fabric = Fabric.of(house.layout)
+    for cell in 0..house.layout.cells.size {
+      if house.room_at(cell).kind != :hall { continue }
+      for heard in listen(house, fabric, Set(), cell) {
+        if house.spot(house.seat(heard.player)).floor == house.spot(cell).floor { continue }
+        if heard.band == :low { lows.push(heard.way) }
+        if heard.band == :high { highs.push(heard.way) }
+      }
+    }
+  }
+
+  expect lows.count(way => way is :floor | :ceiling) * 100 / lows.size >= 80
+  expect highs.count(way => way is :stairs_below | :stairs_above) * 100 / highs.size >= 99
+}

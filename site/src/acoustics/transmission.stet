@@ -17,13 +17,13 @@ table loss(barrier: Barrier, is_shut: Bool, band: Band) -> Loss {
   :door(_)         | true | :low    => 35
   :door(_)         | true | :middle => 70
   :door(_)         | true | :high   => 90
-  :air or :door(_) | _    | :low    => 9
+  :air or :door(_) | _    | :low    => 12
   :air or :door(_) | _    | :middle => 8
   :air or :door(_) | _    | :high   => 6
   :wall            | _    | :low    => 42
   :wall            | _    | :middle => 140
   :wall            | _    | :high   => 520
-  :floor           | _    | :low    => 55
+  :floor           | _    | :low    => 34
   :floor           | _    | :middle => 170
   :floor           | _    | :high   => 580
 }

@@ -9,17 +9,17 @@ fn heard_at(listener: Size, band: Band, open_doors: [Size]) -> (List<Size>, Int)
 }
 
 test "above the players, lows come through the floor and highs come round by the stairs" {
-  expect heard_at(12, :low, []) == ([12], 55)
+  expect heard_at(12, :low, []) == ([12], 34)
   expect heard_at(12, :high, []) == ([8, 7, 6, 5, 4, 3, 2, 1, 0, 10, 11, 12], 11 * 6 + 90)
 }
 
 test "opening the door lets more of the highs out, and leaves the lows in the floor alone" {
   expect heard_at(12, :high, [0]).1 == 12 * 6
-  expect heard_at(12, :low, [0]) == ([12], 55)
+  expect heard_at(12, :low, [0]) == ([12], 34)
 }
 
 test "a shut door takes more from each higher band" {
-  expect Band.all.map(band => heard_at(7, band, []).1) == [9 + 35, 8 + 70, 6 + 90]
+  expect Band.all.map(band => heard_at(7, band, []).1) == [12 + 35, 8 + 70, 6 + 90]
 }
 
 test "sound crosses the wall between the flights, both ways" {

@@ -20,3 +20,14 @@ test "opening the door downstairs raises the highs by 8.4 decibels, and not the 
   (shut, open) = (piano_heard(0.0), piano_heard(0.0, open_doors: [0]))
   expect (open[2].gain / shut[2].gain).is_near(2.630, 0.001) and open[0].gain == shut[0].gain
 }
+
+test "straining for one player brings them forward, and more loss is still never louder" (
+  loss: u16,
+  extra: u8,
+  followed: Player?,
+) {
+  arrival = Arrival { player: :sax, band: :high, loss: loss % 1000, cells: [0], way: :direct }
+  expect gain(Arrival { ..arrival, loss: arrival.loss + extra }, followed)
+    <= gain(arrival, followed)
+  expect gain(arrival, :piano) < gain(arrival, none) < gain(arrival, :sax)
+}

@@ -19,7 +19,13 @@ pub fn Notebook.visit(edit self, building: Building, cell: Size) {
   }
 
   @visited.add(cell)
-  for player in Player.all {
+  for checked, player in Player.all {
+    invariant every other: Player {
+      @found.has(other)
+        == ((old @found).has(other)
+          or (Int(other) < checked and building.share_room(cell, building.seat(other))))
+    }
+
     if building.share_room(cell, building.seat(player)) { @found.add(player) }
   }
 }

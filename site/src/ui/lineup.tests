@@ -15,7 +15,7 @@ test "the readout gives each band's way, level and direction" {
   expect text_of(tab, "[aria-pressed=true] strong") == "Piano"
   expect text_of(tab, ".way")
     == "Lows through a wall | Mids up the stairs from below | Highs up the stairs from below"
-  expect text_of(tab, ".level") == "−6.0 dB | −13.4 dB | −13.8 dB"
+  expect text_of(tab, ".level") == "−6.6 dB | −13.4 dB | −13.8 dB"
   expect tab.attribute(css("[aria-pressed=true] i:last-child"), "style") == "width: 77%;"
   expect arrows(tab)[2] == "left"
   hold(tab, "left", 700ms)
@@ -37,11 +37,11 @@ test "opening a door makes a player louder, and closing it puts them back" {
   tab.press("2")
   hold(tab, "w", 1500ms)
   hold(tab, "d", 200ms)
-  expect text_of(tab, ".level") == "−5.3 dB | −8.6 dB | −10.2 dB"
+  expect text_of(tab, ".level") == "−5.9 dB | −8.6 dB | −10.2 dB"
   tab.press("e")
-  expect text_of(tab, ".level") == "−2.7 dB | −2.4 dB | −1.8 dB"
+  expect text_of(tab, ".level") == "−3.6 dB | −2.4 dB | −1.8 dB"
   tab.press("e")
-  expect text_of(tab, ".level") == "−5.3 dB | −8.6 dB | −10.2 dB"
+  expect text_of(tab, ".level") == "−5.9 dB | −8.6 dB | −10.2 dB"
 }
 
 test "finding the player you're following names them, and lets you hear everyone again" {

@@ -35,5 +35,5 @@ test "a whole night: find all five, go up to the roof, and start again in anothe
   number = tab.address().strip_prefix("/?house=") else ""
   expect number != "12" and text_of(tab, "h1") == "{number} Cadence Street"
   expect tab.is_visible("0 of 5 found") and place(tab) == "Floor 4, hall"
-  expect tab.count(css(".pin, .doorway.open, .plan .route, .greeting p, .encore")) == 0
+  expect tab.count(css(".pin, .doorway.open, .plan .route, .greeting p, .encore, aside > p")) == 0
 }
