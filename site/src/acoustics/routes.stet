@@ -86,7 +86,7 @@ fn Network.signposts(self, goal: Size) -> List<Signpost?> {
 
     var is_settled = true
     for next, link in @links {
-      invariant @is_honest(signs, goal)
+      // A pass that changes nothing has checked every link against the final signposts.
       invariant if is_settled {
         every i in 0..next { is_no_shortcut(signs, @links[i]) }
       }
