@@ -18,6 +18,7 @@ test "the readout gives each band's way, level and direction" {
   expect text_of(tab, ".level") == "−6.6 dB | −13.4 dB | −13.8 dB"
   expect tab.attribute(css("[aria-pressed=true] i:last-child"), "style") == "width: 77%;"
   expect arrows(tab)[2] == "left"
+  expect (tab.attribute(css("li:last-child .arrow"), "style") else "").starts_with("rotate: -")
   hold(tab, "left", 700ms)
   expect arrows(tab)[2] == "ahead"
 }

@@ -8,6 +8,7 @@ with test_tabs
 test "the plan marks the listener, and each player only once they've been found" {
   tab = enter()
   expect you(tab).text() == "110.0 52.0" and text_of(tab, ".floor.current") == "4"
+  expect (tab.attribute(css(".beam"), "d") else "").contains("L144.8 52.0L")
   expect tab.count(css(".pin")) == 0 and tab.is_visible("0 of 5 found")
 
   // The pianist is at 7 m east and 1 m south, on the third floor.
