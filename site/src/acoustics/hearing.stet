@@ -35,30 +35,95 @@ pub table Way  | words: Str {
 // One band of one player. `cells` runs from the player's to the listener's.
 pub data Arrival { player: Player, band: Band, loss: Int, cells: List<Size>, way: Way }
 
+// Whether this arrival has the loss and the cells of that route.
+pub spec fn Arrival.follows(self, route: Route, building: Building, fabric: Fabric) -> Bool {
+  @loss == route.loss
+    and @cells.size == route.steps.size + 1
+    and @cells[0] == building.seat(@player)
+    and every i in 0..route.steps.size { fabric.passages.get(route.steps[i])?.to == @cells[i + 1] }
+}
+
+// Whether it came by a route from its player to the listener, and no other loses less in its band.
+pub spec fn Arrival.is_best(
+  self,
+  building: Building,
+  fabric: Fabric,
+  open_doors: Set<Size>,
+  listener: Size,
+) -> Bool {
+  any route: Route {
+    fabric.network(open_doors, @band).is_best(route, building.seat(@player), listener)
+      and @follows(route, building, fabric)
+  }
+}
+
 pub fn listen(
   building: Building,
   fabric: Fabric,
   open_doors: Set<Size>,
   listener: Size,
 ) -> List<Arrival> {
+  // Each band of each player arrives just once, and by the route that weakens it least.
+  claim result.size == 15
+  claim every i in 0..15 { Int(result[i].band) * 5 + Int(result[i].player) == i }
+  claim every arrival in result { arrival.is_best(building, fabric, open_doors, listener) }
+
   var arrivals = List<Arrival>()
   for band in Band.all {
     found = best_routes(building, fabric, open_doors, band, listener)
     for player in Player.all {
       route = found[Int(player)] else panic("sound can go wherever a person can")
-      passages = route.steps.map(step => fabric.passages[step])
-      cells = [building.seat(player)] + passages.map(passage => passage.to)
-      arrivals.push(Arrival {
-        player,
-        band,
-        loss: route.loss,
-        cells,
-        way: way_of(building, passages, open_doors),
-      })
+      arrivals.push(arrive(building, fabric, open_doors, player, band, route))
     }
   }
 
   arrivals
+}
+
+// If some doors are closed and none is opened, each of the fifteen loses at least what it did.
+pub proof fn closing_doors_makes_no_arrival_louder(
+  building: Building,
+  fabric: Fabric,
+  listener: Size,
+  open_before: Set<Size>,
+  open_after: Set<Size>,
+  before: Arrival,
+  after: Arrival,
+) {
+  require every door in open_after { open_before.has(door) }
+  require listen(building, fabric, open_before, listener).has(before)
+  require listen(building, fabric, open_after, listener).has(after)
+  require before.player == after.player and before.band == after.band
+  claim before.loss <= after.loss
+
+  (band, seat) = (before.band, building.seat(before.player))
+  prove every old_route: Route {
+    every new_route: Route {
+      if fabric.network(open_before, band).is_best(old_route, seat, listener)
+          and fabric.network(open_after, band).is_best(new_route, seat, listener) {
+        old_route.loss <= new_route.loss
+      }
+    }
+  } by {
+    transmission.closing_doors_is_never_louder(
+      fabric, band, seat, listener, open_before, open_after, old_route, new_route,
+    )
+  }
+}
+
+fn arrive(
+  building: Building,
+  fabric: Fabric,
+  open_doors: Set<Size>,
+  player: Player,
+  band: Band,
+  route: Route,
+) -> Arrival {
+  claim result.player == player and result.band == band and result.follows(route, building, fabric)
+
+  passages = route.steps.map(step => fabric.passages[step])
+  cells = [building.seat(player)] + passages.map(passage => passage.to)
+  Arrival { player, band, loss: route.loss, cells, way: way_of(building, passages, open_doors) }
 }
 
 fn way_of(building: Building, passages: [Passage], open_doors: Set<Size>) -> Way {
