@@ -27,12 +27,26 @@ fn gain(arrival: Arrival, followed: Player?) -> F64 {
   if arrival.player == chosen { arrival.gain().sqrt() * 1.3 } else { arrival.gain() * 0.1 }
 }
 
+// A route's shape has no say in its gain, so a test of every loss is a test of every arrival.
+pub proof fn gain_depends_on_loss_alone(one: Arrival, other: Arrival, followed: Player?) {
+  require one.loss == other.loss and (followed == one.player) == (followed == other.player)
+  claim identical(gain(one, followed), gain(other, followed))
+}
+
 pub fn indoors(
   building: Building,
   arrivals: [Arrival],
   listener: Walker,
   followed: Player? = none,
 ) -> Mix {
+  // Every arrival is played once, as its own player and band, and at its own gain.
+  claim result.sources.size == arrivals.size
+  claim every i in 0..arrivals.size {
+    result.sources[i].player == arrivals[i].player
+      and result.sources[i].band == arrivals[i].band
+      and identical(result.sources[i].placement.gain, gain(arrivals[i], followed))
+  }
+
   sources = arrivals.map(arrival => Source {
     player: arrival.player,
     band: arrival.band,

@@ -31,3 +31,14 @@ test "straining for one player brings them forward, and more loss is still never
     <= gain(arrival, followed)
   expect gain(arrival, :piano) < gain(arrival, none) < gain(arrival, :sax)
 }
+
+// The last loss here leaves no gain at all, and no house comes anywhere near it.
+test "each extra tenth of a decibel is no louder, all the way down to silence" {
+  followed: Player? = each(none, some(Player.sax), some(Player.piano))
+  gains = List.filled_by(70_000, loss => {
+    gain(Arrival { player: :sax, band: :high, loss, cells: [0], way: :direct }, followed)
+  })
+
+  for loss in 1..gains.size { expect gains[loss] <= gains[loss - 1] }
+  expect gains.last() == 0.0
+}
