@@ -29,6 +29,10 @@ pub type Layout { pub readonly cells: List<Cell>, exits: List<[Exit?; 4]> }
   }
   // Every cell but the start has an exit to one that was dug before it.
   claim every id in 1..@cells.size { has_exit_before(@exits[id], id) }
+  // No two cells are in the same spot.
+  claim every later in 0..@cells.size {
+    every earlier in 0..later { @cells[earlier].spot != @cells[later].spot }
+  }
 
 spec fn has_exit_before(exits: [Exit?; 4], id: Int) -> Bool {
   any side: Direction { exits[Int(side)] is some(exit) and exit.to < id }
@@ -53,12 +57,16 @@ pub fn Layout.surroundings(self, cell: Size, open_doors: Set<Size>) -> List<Size
   [cell] + exits.filter(exit => exit.is_clear(open_doors)).map(exit => exit.to)
 }
 
-pub fn Layout.cell_at(self, spot: Spot) -> Size? { @cells.find_where(cell => cell.spot == spot) }
+pub fn Layout.cell_at(self, spot: Spot) -> Size? {
+  claim every id in 0..@cells.size { (result == id) == (@cells[id].spot == spot) }
+
+  @cells.find_where(cell => cell.spot == spot)
+}
 
 // Adds a cell behind one of the walls of `from`, opens that wall, and returns the new cell's id.
 pub fn Layout.dig(edit self, from: Size, side: Direction, cell: Cell, door: Size? = none) -> Size {
   require from < @cells.size and @exit(from, side) is none
-  require is_beside(@cells[from].spot, side, cell.spot)
+  require is_beside(@cells[from].spot, side, cell.spot) and @cell_at(cell.spot) is none
 
   id = @cells.size
   var exits: [Exit?; 4] = [none; 4]
