@@ -1,6 +1,6 @@
 // How each band of pitch gets through a building, and what it loses on the way.
 import ../house/grid { Direction }
-import ../house/layout { Layout }
+import ../house/layout { Exit, Layout }
 import ./routes { Link, Loss, Network, Route }
 
 pub table Band | label: Str {
@@ -34,29 +34,92 @@ pub data Passage { from: Size, to: Size, barrier: Barrier }
 pub data Fabric { size: Size, passages: List<Passage> }
   where every passage in passages { passage.from < size and passage.to < size }
 
+// Whether these two cells touch, and have this barrier between them.
+pub spec fn Passage.is_in(self, layout: Layout) -> Bool {
+  @is_vertical(layout, -1)
+    or @is_vertical(layout, 1)
+    or any side: Direction { @is_on(layout, side) }
+}
+
+spec fn Passage.is_vertical(self, layout: Layout, floors: Int) -> Bool {
+  here = layout.cells.get(@from)?.spot else return false
+  there = layout.cells.get(@to)?.spot else return false
+  @barrier == :floor
+    and there.x == here.x
+    and there.y == here.y
+    and there.floor == here.floor + floors
+}
+
+spec fn Passage.is_on(self, layout: Layout, side: Direction) -> Bool {
+  here = layout.cells.get(@from)?.spot else return false
+  there = layout.cells.get(@to)?.spot else return false
+  exit = layout.exit(@from, side)
+  match @barrier {
+    :air => exit == Exit { to: @to }
+    :door(door) => exit == Exit { to: @to, door }
+    :wall => exit?.to != @to
+      and there.x == here.x + side.dx
+      and there.y == here.y + side.dy
+      and there.floor == here.floor
+    :floor => false
+  }
+}
+
+// Whether it has every opening, door, wall and floor of the layout, and nothing else.
+pub spec fn Fabric.matches(self, layout: Layout) -> Bool {
+  @size == layout.cells.size
+    and every passage: Passage { @passages.has(passage) == passage.is_in(layout) }
+}
+
 pub fn Fabric.of(layout: Layout) -> Fabric {
+  claim result.matches(layout)
+
   var passages = List<Passage>()
-  for from, cell in layout.cells {
-    for side in Direction.all {
-      exit = layout.exit(from, side)
-      if exit is some(way) {
-        barrier: Barrier = if way.door is some(door) { :door(door) } else { :air }
-        passages.push(Passage { from, to: way.to, barrier })
-      }
+  for from in 0..layout.cells.size {
+    invariant every it: Passage { passages.has(it) == (it.from < from and it.is_in(layout)) }
 
-      // The top of a staircase has both an exit and, under it, a wall.
-      if layout.cell_at(cell.spot.toward(side)) is some(to) and exit?.to != to {
-        passages.push(Passage { from, to, barrier: :wall })
-      }
-    }
-
-    for floors in [-1, 1] {
-      to = layout.cell_at(cell.spot.raised(floors)) else continue
-      passages.push(Passage { from, to, barrier: :floor })
-    }
+    passages.append(sideways_from(layout, from))
+    if vertically_from(layout, from, -1) is some(down) { passages.push(down) }
+    if vertically_from(layout, from, 1) is some(up) { passages.push(up) }
   }
 
   Fabric { size: layout.cells.size, passages }
+}
+
+fn sideways_from(layout: Layout, from: Size) -> List<Passage> {
+  claim every it: Passage {
+    result.has(it) == (it.from == from and any side: Direction { it.is_on(layout, side) })
+  }
+
+  var passages = List<Passage>()
+  for done, side in Direction.all {
+    invariant every it: Passage {
+      passages.has(it)
+        == (it.from == from
+          and any other: Direction { Int(other) < done and it.is_on(layout, other) })
+    }
+
+    exit = layout.exit(from, side)
+    if exit is some(way) {
+      barrier: Barrier = if way.door is some(door) { :door(door) } else { :air }
+      passages.push(Passage { from, to: way.to, barrier })
+    }
+
+    // The top of a staircase has both an exit and, under it, a wall.
+    if layout.cell_at(layout.cells[from].spot.toward(side)) is some(to) and exit?.to != to {
+      passages.push(Passage { from, to, barrier: :wall })
+    }
+  }
+
+  passages
+}
+
+fn vertically_from(layout: Layout, from: Size, floors: Int) -> Passage? {
+  claim every it: Passage {
+    (result == it) == (it.from == from and it.is_vertical(layout, floors))
+  }
+
+  Passage { from, to: try layout.cell_at(layout.cells[from].spot.raised(floors)), barrier: :floor }
 }
 
 pub fn Passage.is_shut(self, open_doors: Set<Size>) -> Bool {
@@ -64,11 +127,23 @@ pub fn Passage.is_shut(self, open_doors: Set<Size>) -> Bool {
 }
 
 fn Passage.link(self, open_doors: Set<Size>, band: Band) -> Link {
+  // Whatever the losses are tuned to, an open door is like open air, and anything solid takes more.
+  spec is_clear = @barrier == :air or (@barrier is :door(door) and open_doors.has(door))
+  claim if is_clear {
+    result.loss == loss(:air, false, band)
+  } else {
+    result.loss > loss(:air, false, band)
+  }
+
   Link { from: @from, to: @to, loss: loss(@barrier, @is_shut(open_doors), band) }
 }
 
 // The building as one band finds it. Its links have the same numbers as the passages.
 pub fn Fabric.network(self, open_doors: Set<Size>, band: Band) -> Network {
+  claim result.links.size == @passages.size and every i in 0..@passages.size {
+    result.links[i].from == @passages[i].from and result.links[i].to == @passages[i].to
+  }
+
   Network { size: @size, links: @passages.map(passage => passage.link(open_doors, band)) }
 }
 
