@@ -1,3 +1,4 @@
+import ../house/architect
 import ../house/samples
 
 // The cells that the sound passes on its way from the players, and what it loses.
@@ -30,4 +31,23 @@ test "sound crosses the wall between the flights, both ways" {
     to: one.from,
     barrier: one.barrier,
   }))
+}
+
+test "in every house, an apartment's rooms can be shut, and each door is in just one doorway" {
+  set_time_limit(2m)
+  for number in 1..=999 {
+    house = architect.design(number)
+    var sides = List.filled(house.doors.size, 0)
+    for passage in Fabric.of(house.layout).passages {
+      if house.room_at(passage.from).apartment is not none {
+        expect (passage.barrier == :air) == house.share_room(passage.from, passage.to)
+      }
+
+      :door(door) = passage.barrier else continue
+      expect [passage.from, passage.to].has(house.doors[door].cell)
+      sides[door] += 1
+    }
+
+    expect sides.all(count => count == 2)
+  }
 }
