@@ -126,19 +126,23 @@ fn arrive(
   Arrival { player, band, loss: route.loss, cells, way: way_of(building, passages, open_doors) }
 }
 
+// A route may go both down and up, and it's the last floor or flight that the listener hears.
 fn way_of(building: Building, passages: [Passage], open_doors: Set<Size>) -> Way {
-  rise = passages.sum(passage => building.center(passage.to).z - building.center(passage.from).z)
-  if passages.any(passage => passage.barrier == :floor) {
-    return if rise > 0.0 { :floor } else { :ceiling }
+  if passages.last_where(passage => passage.barrier == :floor) is some(crossing) {
+    return if rise(building, crossing) > 0 { :floor } else { :ceiling }
   }
 
   if passages.any(passage => passage.barrier == :wall) { return :wall }
-  if rise != 0.0 {
-    return if rise > 0.0 { :stairs_below } else { :stairs_above }
+  if passages.last_where(passage => rise(building, passage) != 0) is some(flight) {
+    return if rise(building, flight) > 0 { :stairs_below } else { :stairs_above }
   }
 
   if passages.any(passage => passage.is_shut(open_doors)) { return :shut_door }
   if passages.any(passage => passage.barrier is :door(_)) { :open_door } else { :direct }
+}
+
+fn rise(building: Building, passage: Passage) -> Int {
+  building.layout.cells[passage.to].height() - building.layout.cells[passage.from].height()
 }
 
 // How much of the sound's amplitude is left.

@@ -28,6 +28,24 @@ test "from upstairs, sound comes through the ceiling and down the stairs" {
   expect all.map(it => it.way) == [:ceiling, :stairs_above, :stairs_above]
 }
 
+fn way_in(number: HouseNumber, listener: Size, player: Player, band: Band) -> Way? {
+  house = architect.design(number)
+  all = listen(house, Fabric.of(house.layout), Set(), listener)
+  all.first_where(it => it.player == player and it.band == band)?.way
+}
+
+test "a route that goes both down and up is named for its last floor or flight" {
+  // Down a floor and back up, to the top floor, which has only the roof above it.
+  expect way_in(12, 8, :drums, :low) == :floor
+
+  // Up two floors, and down one.
+  expect way_in(12, 220, :sax, :low) == :ceiling
+
+  // By one staircase and along the hall, to someone who is part of the way along the other.
+  expect way_in(1, 39, :bass, :high) == :stairs_above
+  expect way_in(2, 26, :vibes, :high) == :stairs_below
+}
+
 test "one instrument seems to come from two places" {
   expect degrees_at(11, :low) == 90.0
 

@@ -66,6 +66,26 @@ fn least_losses(
   least
 }
 
+// What someone would say who traced the route back from where they stand.
+pub fn words_for(house: Building, cells: [Size], open_doors: Set<Size>) -> Text {
+  var sightings = List<(Int, Text)>()
+  for i in reverse 1..cells.size {
+    rise = house.center(cells[i]).z - house.center(cells[i - 1]).z
+    sightings.push(match between(house, cells[i - 1], cells[i]) else panic("it jumped") {
+      :floor => (1, if rise > 0.0 { "through the floor" } else { "through the ceiling" })
+      :wall => (2, "through a wall")
+      _ if rise > 0.0 => (3, "up the stairs from below")
+      _ if rise < 0.0 => (3, "down the stairs from above")
+      :door(door) if not open_doors.has(door) => (4, "through a closed door")
+      :door(_) => (5, "through an open door")
+      :air => continue
+    })
+  }
+
+  (_, words) = sightings.min_by(((rank, _)) => rank) else return "in this room"
+  words
+}
+
 // Anything from none of the doors to all of them.
 pub fn some_doors(house: Building, seed: Int) -> Set<Size> {
   var rng = random.new(seed), doors = Set<Size>()
@@ -103,5 +123,16 @@ test "each arrival has the least loss, and its cells add up to that loss" (
     }
 
     expect total == arrival.loss
+  }
+}
+
+test "each arrival's words are true of its route" (number: HouseNumber, offset: u8, seed: u16) {
+  house = architect.design(number)
+  (fabric, open_doors) = (Fabric.of(house.layout), some_doors(house, seed))
+  for listener in Int(offset % 16)..house.layout.cells.size by 16 {
+    for arrival in hearing.listen(house, fabric, open_doors, listener) {
+      expect arrival.way.words == words_for(house, arrival.cells, open_doors)
+      expect (arrival.way == :direct) == house.share_room(listener, house.seat(arrival.player))
+    }
   }
 }

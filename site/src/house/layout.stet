@@ -15,6 +15,16 @@ pub type Ground = level | lower_flight(Direction) | half_landing | upper_flight(
 
 pub data Cell { spot: Spot, room: Size, ground: Ground = :level }
 
+// How far the middle of its floor is above the street, in quarters of a story.
+pub fn Cell.height(self) -> Int {
+  4 * @spot.floor + match @ground {
+    :level => 0
+    :lower_flight(_) => 1
+    :half_landing => 2
+    :upper_flight(_) => 3
+  }
+}
+
 pub type Layout { pub readonly cells: List<Cell>, exits: List<[Exit?; 4]> }
   claim @exits.size == @cells.size > 0
   // Every exit leads to the next cell on that side, which has an exit back through the same door.

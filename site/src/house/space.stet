@@ -29,17 +29,10 @@ pub fn Point.flat(self) -> Point { Point { x: @x, y: @y } }
 
 // The middle of a cell's floor.
 pub fn center(cell: Cell) -> Point {
-  climbed = match cell.ground {
-    :level => 0.0
-    :lower_flight(_) => 0.25
-    :half_landing => 0.5
-    :upper_flight(_) => 0.75
-  }
-
   Point {
     x: (F64(cell.spot.x) + 0.5) * cell_size,
     y: (F64(cell.spot.y) + 0.5) * cell_size,
-    z: (F64(cell.spot.floor) + climbed) * story_height,
+    z: F64(cell.height()) / 4.0 * story_height,
   }
 }
 

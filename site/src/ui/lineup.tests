@@ -1,5 +1,5 @@
 import test_tabs { BrowserTab, css, wait }
-import ./driver { enter, hold, house, text_of, walk_to_room }
+import ./driver { directions, enter, hold, house, place, step, text_of, walk_to_room }
 
 with test_tabs
 
@@ -21,6 +21,17 @@ test "the readout gives each band's way, level and direction" {
   expect (tab.attribute(css("li:last-child .arrow"), "style") else "").starts_with("rotate: -")
   hold(tab, "left", 700ms)
   expect arrows(tab)[2] == "ahead"
+}
+
+test "lows that dip under the top floor are said to come through the floor, and not the ceiling" {
+  set_time_limit(2m)
+  tab = enter()
+  tab.press("2")
+  var at: Size = 0
+  for side in directions(0, 9) { at = step(tab, at, side) }
+  expect place(tab) == "Floor 4, hall"
+  expect text_of(tab, ".way")
+    == "Lows through the floor | Mids through a closed door | Highs through a closed door"
 }
 
 test "choosing a player twice goes back to everyone, and holding their key counts once" {
