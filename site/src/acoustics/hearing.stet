@@ -32,15 +32,52 @@ pub table Way  | words: Str {
   direct       | "in this room"
 }
 
+// Whether these words are true of a route. A floor tells most, and then a wall, stairs and a door.
+pub spec fn Way.describes(
+  self,
+  passages: [Passage],
+  building: Building,
+  open_doors: Set<Size>,
+) -> Bool {
+  is_on_foot = every it in passages { it.barrier is :air | :door(_) }
+  is_level = is_on_foot and every it in passages { rise(building, it) == 0 }
+  match self {
+    :floor | :ceiling => any last in 0..passages.size {
+      passages[last].barrier == :floor
+        and (self == :floor) == (rise(building, passages[last]) > 0)
+        and every later in last + 1..passages.size { passages[later].barrier != :floor }
+    }
+    :wall => (any it in passages { it.barrier == :wall })
+      and every it in passages { it.barrier != :floor }
+    :stairs_below | :stairs_above => is_on_foot and any last in 0..passages.size {
+      rise(building, passages[last]) != 0
+        and (self == :stairs_below) == (rise(building, passages[last]) > 0)
+        and every later in last + 1..passages.size { rise(building, passages[later]) == 0 }
+    }
+    :shut_door => is_level and any it in passages { it.is_shut(open_doors) }
+    :open_door => is_level
+      and (any it in passages { it.barrier is :door(_) })
+      and every it in passages { not it.is_shut(open_doors) }
+    :direct => is_level and every it in passages { it.barrier == :air }
+  }
+}
+
 // One band of one player. `cells` runs from the player's to the listener's.
 pub data Arrival { player: Player, band: Band, loss: Int, cells: List<Size>, way: Way }
 
-// Whether this arrival has the loss and the cells of that route.
-pub spec fn Arrival.follows(self, route: Route, building: Building, fabric: Fabric) -> Bool {
+// Whether this arrival has the loss, the cells and the words of that route.
+pub spec fn Arrival.follows(
+  self,
+  route: Route,
+  building: Building,
+  fabric: Fabric,
+  open_doors: Set<Size>,
+) -> Bool {
+  if any step in route.steps { step >= fabric.passages.size } { return false }
+  passages = route.steps.map(step => fabric.passages[step])
   @loss == route.loss
-    and @cells.size == route.steps.size + 1
-    and @cells[0] == building.seat(@player)
-    and every i in 0..route.steps.size { fabric.passages.get(route.steps[i])?.to == @cells[i + 1] }
+    and @cells == [building.seat(@player)] + passages.map(passage => passage.to)
+    and @way.describes(passages, building, open_doors)
 }
 
 // Whether it came by a route from its player to the listener, and no other loses less in its band.
@@ -53,7 +90,7 @@ pub spec fn Arrival.is_best(
 ) -> Bool {
   any route: Route {
     fabric.network(open_doors, @band).is_best(route, building.seat(@player), listener)
-      and @follows(route, building, fabric)
+      and @follows(route, building, fabric, open_doors)
   }
 }
 
@@ -119,7 +156,9 @@ fn arrive(
   band: Band,
   route: Route,
 ) -> Arrival {
-  claim result.player == player and result.band == band and result.follows(route, building, fabric)
+  claim result.player == player
+    and result.band == band
+    and result.follows(route, building, fabric, open_doors)
 
   passages = route.steps.map(step => fabric.passages[step])
   cells = [building.seat(player)] + passages.map(passage => passage.to)
@@ -128,6 +167,8 @@ fn arrive(
 
 // A route may go both down and up, and it's the last floor or flight that the listener hears.
 fn way_of(building: Building, passages: [Passage], open_doors: Set<Size>) -> Way {
+  claim result.describes(passages, building, open_doors)
+
   if passages.last_where(passage => passage.barrier == :floor) is some(crossing) {
     return if rise(building, crossing) > 0 { :floor } else { :ceiling }
   }
