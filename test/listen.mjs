@@ -22,6 +22,7 @@ function installTap() {
         tap = new GainNode(this.context)
         addEars("lows", "lowpass", 200)
         addEars("highs", "highpass", 2000)
+        addEars("cymbals", "highpass", 8000)
       }
       this.connect(tap)
     }
@@ -39,10 +40,26 @@ function installTap() {
     const pause = () => new Promise(resolve => setTimeout(resolve, 50))
     while (!tap) await pause()
     const until = tap.context.currentTime + 2.5
-    while (tap.context.currentTime < until) await pause()
+    const cymbals = []
+    while (tap.context.currentTime < until) {
+      await pause()
+
+      // The cymbals repeat every two beats, so their peak over the last second or so is steady.
+      if (tap.context.currentTime > until - 1.1) cymbals.push(...ears.cymbals.map(decibels))
+    }
+
     const levels = ([left, right]) => ({ left: decibels(left), right: decibels(right) })
-    return { lows: levels(ears.lows), highs: levels(ears.highs) }
+    return { lows: levels(ears.lows), highs: levels(ears.highs), cymbals: Math.max(...cymbals) }
   }
+}
+
+// This runs in the page too. It holds a key for a frame, or until `isDone` says to let go.
+async function hold(code, isDone = () => true) {
+  const send = type => document.querySelector("main").dispatchEvent(new KeyboardEvent(type, { code, bubbles: true }))
+  send("keydown")
+  do await new Promise(requestAnimationFrame)
+  while (!isDone())
+  send("keyup")
 }
 
 await withTab(process.env.SITE, async (send, address) => {
@@ -57,6 +74,7 @@ await withTab(process.env.SITE, async (send, address) => {
     const heard = await run("listen()")
     console.log(what, JSON.stringify(heard))
     assert(isRight(heard), `expected to hear ${what}`)
+    return heard
   }
 
   await send("Page.enable")
@@ -76,6 +94,19 @@ await withTab(process.env.SITE, async (send, address) => {
   await run(`document.querySelectorAll(".lineup button")[0].click()`)
   await expectToHear("the bass's highs on the left", ({ highs }) =>
     highs.left > -65 && highs.left > highs.right + 3)
+
+  // This goes back to hearing everyone, and walks two cells to the drummer's door.
+  await run(`document.querySelectorAll(".lineup button")[0].click()`)
+  await run(`(${hold})("KeyW", () => document.querySelector(".you").getAttribute("cx") > 150)`)
+  const shut = await expectToHear("the cymbals through the door", ({ cymbals }) => cymbals > -80)
+
+  // A closed door takes 8.4 dB from the highs, and the drumming itself varies by nearly 2.
+  await run(`(${hold})("KeyE")`)
+  const open = await expectToHear("them louder once it's opened", ({ cymbals }) =>
+    Math.abs(cymbals - shut.cymbals - 8.4) < 3)
+  await run(`(${hold})("KeyE")`)
+  await expectToHear("them softer once it's closed", ({ cymbals }) =>
+    Math.abs(open.cymbals - cymbals - 8.4) < 3)
 
   await run(`{
     const slider = document.querySelector("input[type=range]")
