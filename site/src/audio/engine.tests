@@ -1,4 +1,5 @@
-import math { pi }
+import math { pi, tau }
+import random { Rng }
 import ../music/arranger
 import ../music/score { Note, Tone }
 
@@ -66,6 +67,81 @@ test "all five are heard in the block that has the beat, however faint they are"
     heard = record([source(player, :high, gain: each(1.0, 0.01))], music: stab)
     expect first_sound(heard.left) / 128 == rate / 128
   }
+}
+
+// Every band of every player is up to 40 decibels down, and in any direction.
+fn any_mix(edit rng: Rng) -> Mix {
+  var sources = List<Source>()
+  for player in Player.all {
+    for band in Band.all {
+      sources.push(source(player, band, gain: 0.01.pow(rng.float()), bearing: tau * rng.float()))
+    }
+  }
+
+  Mix { sources, echo: rng.float() }
+}
+
+fn next_samples(edit engine: Engine, count: Size) -> List<F32> {
+  var output = List.filled(2 * count, F32(0.0))
+  engine.fill(edit output)
+  output
+}
+
+// The next block, or at a very high rate, as long as a sound takes to get round the head.
+fn glimpse(take engine: Engine, sample_rate: SampleRate) -> List<F32> {
+  next_samples(edit engine, max(128, sample_rate / 1500))
+}
+
+fn without(music: Score, player: Player) -> Score {
+  Score { ..music, bars: music.bars.map(bar => bar.filter(note => note.player() != player)) }
+}
+
+// Earlier notes are still ringing, so no silence shows where a note starts. But a player has come
+// in if the samples differ from those of an engine that has just had their part taken away.
+fn check_timing(music: Score, sample_rate: SampleRate, bars: Int) {
+  var engine = Engine(music, sample_rate), rng = random.new(sample_rate), played = 0, tick = 0
+  var stand_ins = Player.all.map(player => Conductor(without(music, player), sample_rate))
+  while tick < 12 * bars {
+    if played == 0 or rng.chance(0.1) { engine.set_mix(any_mix(edit rng)) }
+    if rng.chance(0.005) { engine.play(:door_closing) }
+
+    // There are three ticks to a beat, so each takes 20 / tempo seconds.
+    if tick * 20 * sample_rate / music.tempo < played + 128 {
+      written = music.bars[tick / 12 % music.bars.size].filter(note => note.tick == tick % 12)
+      heard = glimpse(engine, sample_rate)
+      for i, player in Player.all {
+        has_come_in = glimpse(Engine { ..engine, conductor: stand_ins[i] }, sample_rate) != heard
+        expect has_come_in == written.any(note => note.player() == player)
+      }
+
+      tick += 1
+    }
+
+    _ = next_samples(edit engine, 128)
+    for edit stand_in in stand_ins { _ = stand_in.advance(128) }
+    played += 128
+  }
+}
+
+test "through the whole tune and back to the top, everyone comes in on time as the mix changes" {
+  set_time_limit(2m)
+  (house, sample_rate) = each((1, 8_000), (2, 22_050), (3, 44_100), (12, 48_000))
+  music = arranger.arrange(house)
+  check_timing(music, sample_rate, music.bars.size + 1)
+}
+
+test "everyone comes in on time at the highest sample rates too" {
+  set_time_limit(2m)
+  check_timing(arranger.arrange(999), each(96_000, 192_000, 768_000), 2)
+}
+
+test "a long buffer gets the same samples as a block at a time" {
+  var in_blocks = Engine(arranger.arrange(1), rate), rng = random.new(1), joined = List<F32>()
+  in_blocks.set_mix(any_mix(edit rng))
+  var at_once = copy in_blocks
+  for _ in 0..200 { joined.append(next_samples(edit in_blocks, 128)) }
+  joined.append(next_samples(edit in_blocks, 50))
+  expect next_samples(edit at_once, 200 * 128 + 50) == joined
 }
 
 test "a sound on the left reaches the right ear two thirds of a millisecond late" {
