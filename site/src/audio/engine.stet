@@ -70,6 +70,12 @@ pub fn Engine.new(take music: Score, sample_rate: SampleRate) -> Engine {
 pub fn Engine.seconds(self) -> F64 { @conductor.seconds() }
 
 pub fn Engine.set_mix(edit self, mix: Mix) {
+  // Nothing that the listener does can move the beat, or cut a note short.
+  claim identical(@conductor, old @conductor)
+  claim @musicians.size == old @musicians.size and every i in 0..@musicians.size {
+    identical(@musicians[i].instrument, (old @musicians)[i].instrument)
+  }
+
   @echo = mix.echo
   for source in mix.sources {
     edit strand = @musicians[Int(source.player)].strands[Int(source.band)]
@@ -78,10 +84,18 @@ pub fn Engine.set_mix(edit self, mix: Mix) {
   }
 }
 
-pub fn Engine.play(edit self, effect: Effect) { @effects.strike(timbres.effect(effect), 1.0, 0.4) }
+pub fn Engine.play(edit self, effect: Effect) {
+  claim identical(self, Engine { ..old self, effects: @effects })
+
+  @effects.strike(timbres.effect(effect), 1.0, 0.4)
+}
 
 // Fills `output` with the next samples, for the left ear and the right in turn.
 pub fn Engine.fill(edit self, edit output: [F32]) {
+  // The clock counts just the samples that are played, however many are asked for at once.
+  claim @conductor.samples == old @conductor.samples + output.size / 2
+  claim @conductor.score == old @conductor.score and @conductor.rate == old @conductor.rate
+
   for start in 0..output.size / 2 by conductor.longest_block {
     size = min(output.size / 2 - start, conductor.longest_block)
     @render(size)

@@ -9,8 +9,8 @@ pub const longest_block = 128
 
 pub type Conductor {
   pub readonly score: Score,
-  rate: SampleRate,
-  samples: Size = 0,
+  pub readonly rate: SampleRate,
+  pub readonly samples: Size = 0,
   next_tick: Size = 0,
 }
   // The count of ticks is exactly what the time calls for, so the band never drifts.
@@ -27,7 +27,7 @@ pub fn Conductor.advance(edit self, samples: Size) -> List<Note> {
   require samples <= longest_block
   spec tick = old @next_tick
   spec bar = (old @score).bars[tick / 12 % (old @score).bars.size]
-  claim @samples == old @samples + samples and @score == old @score
+  claim @samples == old @samples + samples and @score == old @score and @rate == old @rate
 
   // Either nobody starts a note, or all five get just what's written at one tick of one bar.
   claim if @next_tick == tick {
