@@ -82,6 +82,7 @@ fn Network.signposts(self, goal: Size) -> List<Signpost?> {
   var signs: List<Signpost?> = List.filled(@size, none)
   signs[goal] = Signpost { loss: 0, next: 0 }
   loop {
+    // A shortcut only ever lowers a loss, so the signposts that point there can still be believed.
     invariant @is_honest(signs, goal)
 
     var is_settled = true
