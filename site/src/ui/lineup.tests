@@ -1,4 +1,7 @@
-import test_tabs { BrowserTab, css, wait }
+import test_tabs { BrowserTab, css, open_tab, wait }
+import ../acoustics/hearing
+import ../acoustics/transmission { Fabric }
+import ../house/architect
 import ./driver { directions, enter, hold, house, place, step, text_of, walk_to_room }
 
 with test_tabs
@@ -32,6 +35,20 @@ test "lows that dip under the top floor are said to come through the floor, and 
   expect place(tab) == "Floor 4, hall"
   expect text_of(tab, ".way")
     == "Lows through the floor | Mids through a closed door | Highs through a closed door"
+}
+
+test "after a change of house, all fifteen lines of the readout are the new house's" {
+  tab = open_tab("/?house=12")
+  tab.click("Try another house")
+  other = architect.design(text_of(tab, ".outdoors text").to_int() else panic("it has no number"))
+  tab.click("Put on headphones and go in")
+  arrivals = hearing.listen(other, Fabric.of(other.layout), Set(), 0)
+  for i, player in Player.all {
+    tab.press("{i + 1}")
+    theirs = arrivals.filter(it => it.player == player)
+    expect tab.texts(css(".way")) == theirs.map(it => "{it.band.label} {it.way.words}")
+    expect tab.texts(css(".level")) == theirs.map(it => "−{it.loss / 10}.{it.loss % 10} dB")
+  }
 }
 
 test "choosing a player twice goes back to everyone, and holding their key counts once" {
