@@ -22,51 +22,78 @@ Listening for a player turns them up and the others down, and shows how their so
 you. **Ears only** hides those hints. The plan marks each player you've found, and draws the routes
 that one of them is heard by.
 
+The hints name the most telling thing on a route: a floor or a ceiling, or else a wall, stairs or a
+door. If a route goes both down and up, they name the last floor or flight that it crosses.
+
 There are 999 houses, and a link such as `?house=12` always leads to the same one. Nothing is saved,
 so reloading starts that house again.
 
 ## The rules, and how they're checked
 
-The proofs are about calls that return, and none covers what's drawn or the samples that are played.
+The proofs are about calls that return, and none covers what's drawn or the values of the samples.
+Nor do they cover ui/, so it's only tested that the page passes them the right house, doors and cell.
 
 **Each band of pitch arrives by the route that weakens it least.** The building is a grid of
 two-meter cells. Lows, mids and highs each lose a set amount in air, and at a wall, a floor or a
 closed door. Where no room was built, the house is solid and carries no sound.
 
-- Proved: the route that's found runs from the player to the listener's cell, its loss is the sum of
-  its steps, and no other route loses less (acoustics/routes.stet and hearing.stet).
-- Only tested: working out which cells touch and what's between them, and turning a route into a
-  level and a direction in the headphones.
+- Proved: sound can cross every opening, door, wall and floor between two cells of the layout, and
+  nothing else. An open door is like open air, and anything solid takes more
+  (acoustics/transmission.stet).
+- Proved: each band of each player arrives just once. Its route runs from the player to the
+  listener's cell, its loss is the sum of its steps, and no other route loses less. The hint that's
+  chosen for it is true of that route, given the cells' heights (acoustics/hearing.stet and
+  routes.stet).
+- Proved: the mix has each of those fifteen once, at a gain that depends only on its loss and on
+  who is being listened for (play/mixer.stet).
+- Checked on every call: each player has some route to the listener.
+- Only tested: the size of each loss, the cells' heights, the hints' wording, and turning a route
+  into a level and a direction in the headphones. A plain model works out the passages, the losses
+  and the words again in generated houses (acoustics/survey.tests).
 
 **Closing a door never makes that route louder.**
 
-- Proved: whichever doors are closed, the best route afterward loses at least as much as the best
-  route did before (acoustics/transmission.stet).
-- Only tested: more loss never gives more gain in the mix. A new route may come from another
-  direction, and so be clearer in one ear.
+- Proved: whichever doors are closed, each of the fifteen arrivals loses at least as much as it did
+  before (acoustics/hearing.stet).
+- Only tested: more loss never gives more gain in the mix, for every loss down to silence.
+- Only tested: in the samples, closing a door takes away just the added loss for someone who faces
+  the sound, and the band doesn't swell on the way. A route that doesn't pass that door stays as it
+  was (play/doors.tests).
+- Not promised: that each ear gets less. A new route may come from another direction, and the
+  listener's head dulls what's behind it or on its far side. So a sound can be clearer in one ear,
+  or in both, by just what turning would have given it. In house 12, one door sends the bass's highs
+  from behind to ahead at the same loss, and both ears gain about 3 dB.
 
 **All five players stay on the same beat of the same bar.** They share one score and one clock.
 Sound takes no time to cross the building, so a distant player doesn't lag either.
 
-- Proved: the notes that start together are exactly those written at one moment of one bar, no
-  moment is skipped or repeated, and the count never drifts from the number of samples played
-  (music/conductor.stet).
-- Only tested: each instrument sounds its note on time, and nobody sits out a bar.
+- Proved: the notes that the clock hands out together are exactly those written at one moment of one
+  bar, no moment is skipped or repeated, and the count never drifts from the number of samples that
+  the engine was asked for. A change of mix or a sound effect can't move the clock or touch a note
+  that's sounding (music/conductor.stet and audio/engine.stet).
+- Only tested: each player comes in during the block of 128 samples that has their beat, while the
+  mix keeps changing. That's checked through the whole tune at four sample rates, and for two bars
+  at three higher ones, of which the highest is allowed two thirds of a millisecond. It's also only
+  tested that a note swells and stops on time, and that nobody sits out a bar.
 
 **Every musician's room can be reached on foot.** No door is ever locked.
 
 - Proved: a chain of openings, doorways and stairs leads from the start to each player, and back
   (house/layout.stet and building.stet).
-- Only tested, for all 999 houses: the generator finishes, rooms don't overlap, and a simulated
-  listener who walks toward the highs gets past the furniture and doors to each player.
+- Checked on every call: a cell is dug only beside an earlier one, and in a spot that's free. It's
+  proved from those checks that no two cells overlap.
+- Only tested, for all 999 houses: the generator finishes, and every apartment's rooms can be shut.
+  A simulated listener who walks toward the highs gets past the furniture and doors to each player
+  from the start, and also to all five in one shuffled order, leaving the doors open. In generated
+  cases it sets out from any cell, with any doors open (play/street.tests).
 
 Two smaller rules are proved as well. A stride never takes the listener to another cell through a
 wall or a closed door (play/walker.stet). Visiting a cell finds just the players in its room, and
 nobody who has been found is lost (play/notebook.stet).
 
 Page tests play a whole night with the keyboard, and read back the plan, the levels and the result.
-test/listen.mjs measures the built page's real output in each ear. The sound has been measured in
-these ways, but nobody has yet judged it by listening.
+test/listen.mjs measures the built page's real output in each ear, and as a door opens and closes.
+The sound has been measured in these ways, but nobody has yet judged it by listening.
 
 ## Working on it
 
