@@ -1,4 +1,5 @@
 import math { pi }
+import ../house/architect
 import ../house/samples
 
 const cottage = samples.cottage()
@@ -45,4 +46,28 @@ test "you can reach a door beside you whichever way you face, but not one that's
   nearer = after_walking(standing(6, :east), 0.3)
   expect nearer.cell == 6 and nearer.door_in_reach(cottage)?.door == 0
   expect Walker { ..nearer, heading: 0.0 }.door_in_reach(cottage) is none
+}
+
+fn Walker.walk_a_frame(edit self, house: Building, open_doors: Set<Size>, frame_rate: Int) {
+  @advance(house, open_doors, Intent { forward: 1.0 }, 1.0 / F64(frame_rate))
+}
+
+// Whether a second's walk in some direction gets them half a meter away.
+fn Walker.can_walk_away(self, house: Building, open_doors: Set<Size>, frame_rate: Int) -> Bool {
+  for turn in 0..16 {
+    var leaving = Walker { ..self, heading: @heading + pi + F64(turn) * pi / 8.0 }
+    for _ in 0..frame_rate {
+      leaving.walk_a_frame(house, open_doors, frame_rate)
+      if (leaving.feet - @feet).length() > 0.5 { return true }
+    }
+  }
+
+  false
+}
+
+test "someone who squeezes in beside the pianist at 60 frames a second can get out at 120" {
+  house = architect.design(258)
+  var walker = Walker { cell: 219, feet: house.center(219), heading: 0.8 * pi }
+  for _ in 0..120 { walker.walk_a_frame(house, Set(), 60) }
+  expect walker.can_walk_away(house, Set(), 120)
 }
