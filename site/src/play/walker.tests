@@ -1,5 +1,8 @@
 import math { pi }
+import random
 import ../house/architect
+import ../house/building { HouseNumber }
+import ../house/furniture
 import ../house/samples
 
 const cottage = samples.cottage()
@@ -70,4 +73,59 @@ test "someone who squeezes in beside the pianist at 60 frames a second can get o
   var walker = Walker { cell: 219, feet: house.center(219), heading: 0.8 * pi }
   for _ in 0..120 { walker.walk_a_frame(house, Set(), 60) }
   expect walker.can_walk_away(house, Set(), 120)
+}
+
+// How far the listener's body is from the nearest wall, closed door, player or piece of furniture.
+// It's worked out here from their sizes, and is negative for someone who is inside one.
+fn Walker.room_to_spare(self, house: Building, open_doors: Set<Size>) -> F64 {
+  var least = 1.0
+  for cell in 0..house.layout.cells.size {
+    if not house.share_room(cell, @cell) { continue }
+    offset = (@feet - house.center(cell)).flat()
+    if house.seats.has(cell) { least = min(least, offset.length() - 0.75) }
+
+    if furniture.in_cell(house, cell) is some(it) {
+      out = 1.0 - offset.dot(space.unit(it.side))
+      past = offset.dot(space.unit(it.side.left())).abs() - (it.piece.width - it.piece.depth) / 2.0
+      least = min(least, out.hypot(max(past, 0.0)) - it.piece.depth)
+    }
+  }
+
+  for side in Direction.all {
+    if house.layout.exit(@cell, side) is some(exit) and exit.is_clear(open_doors) { continue }
+    least = min(least, 1.0 - (@feet - house.center(@cell)).dot(space.unit(side)))
+  }
+
+  least - 0.3
+}
+
+test "whoever blunders round a player's room, at any frame rates, has room to stand and to leave" (
+  number: HouseNumber,
+  seed: u16,
+) {
+  house = architect.design(number)
+  var rng = random.new(seed), open_doors = Set<Size>()
+  for seat in house.seats {
+    cell = house.doors.first_where(door => house.share_room(door.cell, seat))?.cell
+      else panic("the room has no door")
+    var walker = Walker { cell, feet: house.center(cell), heading: 0.0 }
+    for _ in 0..4 {
+      walker.heading = (house.center(seat) - walker.feet).heading() + 3.0 * (rng.float() - 0.5)
+      frame_rate = rng.between(8, 90)
+      for _ in 0..frame_rate {
+        if rng.chance(0.1) and walker.door_in_reach(house) is some(it) {
+          if open_doors.has(it.door) {
+            open_doors.swap_remove(it.door)
+          } else {
+            open_doors.add(it.door)
+          }
+        }
+
+        walker.walk_a_frame(house, open_doors, frame_rate)
+        expect walker.room_to_spare(house, open_doors) > -0.001
+      }
+
+      expect walker.can_walk_away(house, open_doors, rng.between(8, 360))
+    }
+  }
 }
