@@ -7,11 +7,15 @@ import ../house/space { Point }
 const body_radius = 0.3
 const player_radius = 0.75
 
+// An overlap of this many meters is only the arithmetic's doing.
+const rounding = 1e-9
+
 // A line on the floor, and how far from it the listener's feet have to stay.
 data Obstacle { from: Point, to: Point, margin: F64 = body_radius }
 
-// The point nearest to `goal` where someone in `cell` has room to stand.
-pub fn clear_of(building: Building, open_doors: Set<Size>, cell: Size, goal: Point) -> Point {
+// The point nearest to `goal` where someone in `cell` has room to stand. It's none if `goal` is in
+// a gap that's too narrow, where sliding off one thing only leads into another.
+pub fn clear_of(building: Building, open_doors: Set<Size>, cell: Size, goal: Point) -> Point? {
   var point = goal.flat()
 
   // A door may close on someone who is in its frame, and it has to push them back into their cell.
@@ -21,10 +25,10 @@ pub fn clear_of(building: Building, open_doors: Set<Size>, cell: Size, goal: Poi
     point = point - space.unit(side) * max(reach - space.cell_size / 2.0, 0.0)
   }
 
-  for nearby in building.layout.surroundings(cell, open_doors) {
-    for obstacle in obstacles_in(building, open_doors, nearby) { point = obstacle.push(point) }
-  }
-
+  cells = building.layout.surroundings(cell, open_doors)
+  nearby = cells.flat_map(it => obstacles_in(building, open_doors, it))
+  for obstacle in nearby { point = obstacle.push(point) }
+  if nearby.any(obstacle => (obstacle.push(point) - point).length() > rounding) { return none }
   point
 }
 

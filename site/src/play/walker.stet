@@ -46,7 +46,8 @@ pub fn Walker.advance(
   strides = (seconds / longest_stride).ceil().to_int_clamped(1, 100)
   for _ in 0..strides {
     goal = @feet + velocity * (seconds / F64(strides))
-    @move_to(building, open_doors, obstacles.clear_of(building, open_doors, @cell, goal))
+    footing = obstacles.clear_of(building, open_doors, @cell, goal) else break
+    @move_to(building, open_doors, footing)
   }
 
   @tilt += (@slope_ahead(building) - @tilt) * min(seconds * 5.0, 1.0)
