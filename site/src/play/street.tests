@@ -79,3 +79,10 @@ test "the highs lead to a player from wherever someone has wandered, whichever d
   search.open_doors = survey.some_doors(search.house, seed)
   expect search.finds_by_ear(player)
 }
+
+test "the highs lead out of a back room with its doors shut, and not into its wall or ceiling" {
+  (number, cell, player) = each((3, 199, Player.piano), (5, 293, Player.drums))
+  var search = Search(number)
+  search.walker = Walker { cell, feet: search.house.center(cell), heading: 0.0 }
+  expect search.finds_by_ear(player)
+}
