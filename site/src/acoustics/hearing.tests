@@ -75,7 +75,7 @@ test "closing a house's doors one by one never makes anything louder" (
   }
 }
 
-test "from another floor, lows mostly come through it and highs nearly always take the stairs" {
+test "from another floor, lows mostly come through it and highs always take the stairs" {
   var lows = List<Way>(), highs = List<Way>()
   for number in 1..=10 {
     house = architect.design(number)
@@ -91,5 +91,5 @@ test "from another floor, lows mostly come through it and highs nearly always ta
   }
 
   expect lows.count(way => way is :floor | :ceiling) * 100 / lows.size >= 80
-  expect highs.count(way => way is :stairs_below | :stairs_above) * 100 / highs.size >= 99
+  expect highs.all(way => way is :stairs_below | :stairs_above)
 }

@@ -51,3 +51,21 @@ test "in every house, an apartment's rooms can be shut, and each door is in just
     expect sides.all(count => count == 2)
   }
 }
+
+// A route that loses less than any wall or floor can't have crossed one. Opening doors never adds
+// to the least loss, so this covers every setting of the doors. Each passage is the same both ways,
+// so one search toward a player serves for all the cells.
+test "in every house, each player's highs reach every cell by a way that can be walked" {
+  set_time_limit(5m)
+  for number in 1..=999 {
+    house = architect.design(number)
+    highs = Fabric.of(house.layout).network(Set(), :high)
+    cells = List.filled_by(highs.size, cell => Size(cell))
+    for seat in house.seats {
+      for route in highs.best_routes(cells, seat) {
+        lost = route?.loss else panic("no route")
+        expect lost < min(loss(:wall, false, :high), loss(:floor, false, :high))
+      }
+    }
+  }
+}
