@@ -37,8 +37,8 @@ fn loss_at(barrier: Barrier, open_doors: Set<Size>, band: Band) -> Int {
   losses = match barrier {
     :door(door) if not open_doors.has(door) => [35, 70, 90]
     :air | :door(_) => [12, 8, 6]
-    :wall => [42, 140, 520]
-    :floor => [34, 170, 580]
+    :wall => [42, 140, 720]
+    :floor => [34, 170, 780]
   }
 
   losses[Int(band)]

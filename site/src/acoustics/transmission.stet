@@ -12,7 +12,8 @@ pub table Band | label: Str {
 pub type Barrier = air | door(Size) | wall | floor
 
 // What a band loses between one cell and the next, in tenths of a decibel. Lows hardly notice a
-// floor, while highs are stopped by one, but ring on down a hard hallway.
+// floor, while highs are stopped by one, but ring on down a hard hallway. The listener is told to
+// follow the highs, so a wall or a floor has to take more of them than the longest walk does.
 table loss(barrier: Barrier, is_shut: Bool, band: Band) -> Loss {
   :door(_)         | true | :low    => 35
   :door(_)         | true | :middle => 70
@@ -22,10 +23,10 @@ table loss(barrier: Barrier, is_shut: Bool, band: Band) -> Loss {
   :air or :door(_) | _    | :high   => 6
   :wall            | _    | :low    => 42
   :wall            | _    | :middle => 140
-  :wall            | _    | :high   => 520
+  :wall            | _    | :high   => 720
   :floor           | _    | :low    => 34
   :floor           | _    | :middle => 170
-  :floor           | _    | :high   => 580
+  :floor           | _    | :high   => 780
 }
 
 // A way for sound to get from one cell to another that it touches.
