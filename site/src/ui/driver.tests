@@ -1,8 +1,9 @@
-// Plays house 12 as a person would, with the keys, watching the plan to see where it has got to.
-// It faces east all night, except to open a door.
+// Plays a house as a person would, with the keys, watching the plan to see where it has got to.
+// It faces east all night, except to open a door, so the house has to start that way.
 import test_tabs { BrowserTab, css, open_tab, wait }
 import ../acoustics/routes { Link, Network }
 import ../house/architect
+import ../house/building { Building }
 import ../house/grid { Direction }
 import ../house/space
 import ./blueprint
@@ -10,8 +11,8 @@ import ./blueprint
 // The stairs are to the left of the start, and 4A is two cells on, to the right.
 pub const house = architect.design(12)
 
-pub fn enter() -> BrowserTab {
-  tab = open_tab("/?house=12")
+pub fn enter(building: Building = house) -> BrowserTab {
+  tab = open_tab("/?house={building.number}")
 
   // A small window and few frames keep the tests quick.
   tab.resize(800, 520)
@@ -45,38 +46,38 @@ table key_toward(side: Direction) -> Str {
   :west  => "s"
 }
 
-pub fn directions(from: Size, to: Size) -> List<Direction> {
+pub fn directions(from: Size, to: Size, building: Building = house) -> List<Direction> {
   var links = List<Link>(), sides = List<Direction>()
-  for cell in 0..house.layout.cells.size {
+  for cell in 0..building.layout.cells.size {
     for side in Direction.all {
-      exit = house.layout.exit(cell, side) else continue
-      if house.seats.has(cell) { continue }
+      exit = building.layout.exit(cell, side) else continue
+      if building.seats.has(cell) { continue }
       links.push(Link { from: cell, to: exit.to, loss: 1 })
       sides.push(side)
     }
   }
 
-  route = Network { size: house.layout.cells.size, links }.best_routes([from], to)[0]
+  route = Network { size: building.layout.cells.size, links }.best_routes([from], to)[0]
     else panic("there's no way there")
   route.steps.map(step => sides[step])
 }
 
 // Walks from one cell until it's inside the room of another, and returns where it stopped.
-pub fn walk_to_room(tab: BrowserTab, from: Size, goal: Size) -> Size {
+pub fn walk_to_room(tab: BrowserTab, from: Size, goal: Size, building: Building = house) -> Size {
   var at = from
-  for side in directions(from, goal) {
-    if house.share_room(at, goal) { break }
-    at = step(tab, at, side)
+  for side in directions(from, goal, building: building) {
+    if building.share_room(at, goal) { break }
+    at = step(tab, at, side, building: building)
   }
 
   at
 }
 
 // Walks to the middle of the next cell. If a door is shut, it turns to open that, and turns back.
-pub fn step(tab: BrowserTab, from: Size, side: Direction) -> Size {
-  exit = house.layout.exit(from, side) else panic("there's a wall there")
+pub fn step(tab: BrowserTab, from: Size, side: Direction, building: Building = house) -> Size {
+  exit = building.layout.exit(from, side) else panic("there's a wall there")
   if exit.door is some(door)
-      and tab.count(css(".doorway.open[d='{blueprint.door(house, door)}']")) == 0 {
+      and tab.count(css(".doorway.open[d='{blueprint.door(building, door)}']")) == 0 {
     (there, back) = if side == :north { ("left", "right") } else { ("right", "left") }
     turning = 700ms * (Int(side) - Int(Direction.east)).abs()
     hold(tab, there, turning)
@@ -85,7 +86,7 @@ pub fn step(tab: BrowserTab, from: Size, side: Direction) -> Size {
   }
 
   // Seven frames fall short of the middle and eight go past it, so it takes whichever evens out.
-  (now, middle) = (you(tab), blueprint.mark_of(house, from))
+  (now, middle) = (you(tab), blueprint.mark_of(building, from))
   south = now.y - middle.y
   lead = space.Point { x: now.x - middle.x + south * 2.8 / 7.2, y: south }.dot(space.unit(side))
   hold(tab, key_toward(side), if lead > 0.0 { 700ms } else { 800ms })

@@ -1,4 +1,5 @@
 import test_tabs { css }
+import ../house/architect
 import ./driver { enter, house, place, text_of, walk_to_room, you }
 
 with test_tabs
@@ -19,4 +20,18 @@ test "the plan marks the listener, and each player only once they've been found"
 
   // The one door that was opened is from 6.5 to 7.5 m east, and 4 m south.
   expect tab.attribute(css(".doorway.open"), "d") == "M141.8 198.8L130.2 198.8"
+}
+
+// In 430 they're side by side, and in 920 the drummer is just north of the saxophonist.
+test "two players who share a wall each have a mark and a name that can be seen" {
+  set_time_limit(5m)
+  (number, neighbor) = each((430, Player.bass), (920, Player.sax))
+  building = architect.design(number)
+  tab = enter(building: building)
+  at = walk_to_room(tab, 0, building.seat(:drums), building: building)
+  _ = walk_to_room(tab, at, building.seat(neighbor), building: building)
+
+  boxes = tab.bounding_boxes(css(".pin text, .pin circle:not(.halo)"))
+  expect boxes.size == 4
+  for i, box in boxes { expect not boxes[..i].any(other => other.overlaps(box)) }
 }
