@@ -3,6 +3,7 @@ import ../house/building { Building }
 import ../house/grid { Direction }
 import ../house/layout { Cell }
 import ../house/space { Point }
+import ../music/player { Player }
 import ../scene/shapes { Wall }
 
 pub const width = 330.0
@@ -94,4 +95,19 @@ pub fn route(building: Building, cells: [Size]) -> Text {
 pub fn door(building: Building, id: Size) -> Text {
   hung = building.doors[id]
   along(building.layout.cells[hung.cell], hung.side, 0.5)
+}
+
+// A player's mark, and the middle of the line that their name stands on.
+pub data Pin { key player: Player, at: Mark, name: Mark }
+
+const name_width = 72.0
+
+pub fn pins(building: Building, found: Set<Player>) -> List<Pin> {
+  Player.all.filter(player => found.has(player)).map(player => {
+    at = mark_of(building, building.seat(player))
+
+    // The name keeps inside the plan, even for a player at its edge.
+    x = at.x.clamp(name_width / 2.0, width - name_width / 2.0)
+    Pin { player, at, name: Mark { x, y: at.y - 11.0 } }
+  })
 }

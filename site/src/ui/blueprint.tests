@@ -1,3 +1,4 @@
+import ../house/architect
 import ../house/samples
 
 const cottage = samples.cottage()
@@ -13,4 +14,39 @@ test "a hall is lit only where it's been walked, and a room as a whole" {
 test "every side that isn't open has a wall" {
   expect pieces(walls(cottage)) == 30
   expect walls(cottage).contains("M95.6 521.2L72.4 521.2")
+}
+
+data Ink { left: F64, right: F64, top: F64, bottom: F64 }
+
+fn ink(at: Mark, beside: F64, above: F64, below: F64) -> Ink {
+  Ink { left: at.x - beside, right: at.x + beside, top: at.y - above, bottom: at.y + below }
+}
+
+fn Ink.touches(self, other: Ink) -> Bool {
+  @left < other.right and other.left < @right and @top < other.bottom and other.top < @bottom
+}
+
+fn check_pins(house: Building, found: [Player]) {
+  placed = pins(house, Set.of(found))
+  expect placed.map(pin => pin.player) == found
+  for pin in placed {
+    expect pin.at == mark_of(house, house.seat(pin.player))
+    expect pin.name.x.is_near(pin.at.x, 20.0) and pin.name.y.is_near(pin.at.y, 20.0)
+  }
+
+  drawn = placed.flat_map(pin => [ink(pin.at, 5.5, 5.5, 5.5), ink(pin.name, 36.0, 10.0, 3.0)])
+  for i, it in drawn {
+    expect it.left >= 0.0 and it.right <= width and it.top >= 0.0 and it.bottom <= height
+    expect not drawn[..i].any(other => other.touches(it))
+  }
+}
+
+test "in every house, whoever has been found has a mark and a name, and none covers another" {
+  set_time_limit(2m)
+  for number in 1..=999 {
+    house = architect.design(number)
+    for bits in 0..32 {
+      check_pins(house, Player.all.filter(player => ((bits >> Int(player)) & 1) == 1))
+    }
+  }
 }

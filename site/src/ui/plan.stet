@@ -22,9 +22,7 @@ pub view Plan() {
   >
     <Floors/>
     if @traced is some(player) { <Routes player={player}/> }
-    for player in Player.all {
-      if night.notes.found.has(player) { <Pin player={player}/> }
-    }
+    for pin in blueprint.pins(night.house, night.notes.found) { <Pin pin={pin}/> }
     <You/>
   </svg>
   <div class="legend">
@@ -72,16 +70,11 @@ view Floors() {
   }
 }
 
-view Pin(player: Player) {
-  at = blueprint.mark_of(night.house, night.house.seat(player))
-
-  // The name keeps inside the plan, even for a player at its edge.
-  shift = at.x.clamp(36.0, blueprint.width - 36.0) - at.x
-
-  <g class="pin" transform="translate({at.text()})" fill={player.color}>
+view Pin(pin: blueprint.Pin) {
+  <g class="pin" transform="translate({pin.at.text()})" fill={pin.player.color}>
     <circle class="halo" r="7"/>
     <circle r="5.5"/>
-    <text x={shift} y="-11">{player.instrument}</text>
+    <text x={pin.name.x - pin.at.x} y={pin.name.y - pin.at.y}>{pin.player.instrument}</text>
   </g>
 }
 
