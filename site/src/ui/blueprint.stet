@@ -100,14 +100,26 @@ pub fn door(building: Building, id: Size) -> Text {
 // A player's mark, and the middle of the line that their name stands on.
 pub data Pin { key player: Player, at: Mark, name: Mark }
 
-const name_width = 72.0
+// A mark and its name take up this much room at most.
+const pin_width = 72.0
+const pin_height = 27.0
 
+// Each name goes above its mark, or below if that's where a neighbor's mark or name is.
 pub fn pins(building: Building, found: Set<Player>) -> List<Pin> {
-  Player.all.filter(player => found.has(player)).map(player => {
-    at = mark_of(building, building.seat(player))
-
-    // The name keeps inside the plan, even for a player at its edge.
-    x = at.x.clamp(name_width / 2.0, width - name_width / 2.0)
-    Pin { player, at, name: Mark { x, y: at.y - 11.0 } }
+  players = Player.all.filter(player => found.has(player))
+  marks = players.map(player => mark_of(building, building.seat(player)))
+  List.filled_by(players.size, i => {
+    at = marks[i]
+    y = at.y + if marks.any(other => other.crowds(at)) { 16.5 } else { -11.0 }
+    Pin { player: players[i], at, name: Mark { x: at.name_x(), y } }
   })
+}
+
+// The name keeps inside the plan, even for a player at its edge.
+fn Mark.name_x(self) -> F64 { @x.clamp(pin_width / 2.0, width - pin_width / 2.0) }
+
+// Whether this mark is just above the other, or just to its left.
+fn Mark.crowds(self, other: Mark) -> Bool {
+  is_first = @y < other.y or (@y == other.y and @x < other.x)
+  is_first and other.y - @y < pin_height and @name_x().is_near(other.name_x(), pin_width)
 }
