@@ -62,14 +62,7 @@ async function hold(code, isDone = () => true) {
   send("keyup")
 }
 
-await withTab(process.env.SITE, async (send, address) => {
-  async function run(expression) {
-    const options = { awaitPromise: true, returnByValue: true, userGesture: true }
-    const { result, exceptionDetails } = await send("Runtime.evaluate", { expression, ...options })
-    assert(!exceptionDetails, result.description)
-    return result.value
-  }
-
+await withTab(process.env.SITE, async ({ send, run, address }) => {
   async function expectToHear(what, isRight) {
     const heard = await run("listen()")
     console.log(what, JSON.stringify(heard))

@@ -1,4 +1,5 @@
 // Serves a built site on the loopback address, and opens it in a headless Chromium.
+import assert from "node:assert/strict"
 import { spawn } from "node:child_process"
 import { once } from "node:events"
 import { mkdtemp, readFile, rm } from "node:fs/promises"
@@ -35,7 +36,14 @@ function connect(browser) {
   })
 }
 
-// Calls `steps` with a function that sends commands to a blank tab, and with the site's address.
+async function evaluate(send, expression) {
+  const options = { awaitPromise: true, returnByValue: true, userGesture: true }
+  const { result, exceptionDetails } = await send("Runtime.evaluate", { expression, ...options })
+  assert(!exceptionDetails, result.description)
+  return result.value
+}
+
+// Gives `steps` the site's address, and functions that send a blank tab commands or run code in it.
 export async function withTab(site, steps) {
   const server = await serve(site)
   const profile = await mkdtemp(join(tmpdir(), "band-"))
@@ -55,7 +63,8 @@ export async function withTab(site, steps) {
     const { targetId } = await send("Target.createTarget", { url: "about:blank" })
     const { sessionId } = await send("Target.attachToTarget", { targetId, flatten: true })
     const address = `http://127.0.0.1:${server.address().port}`
-    await steps((method, params = {}) => send(method, params, sessionId), address)
+    const sendToTab = (method, params = {}) => send(method, params, sessionId)
+    await steps({ send: sendToTab, run: expression => evaluate(sendToTab, expression), address })
   } finally {
     send("Browser.close")
     await exited

@@ -1,0 +1,95 @@
+#!/usr/bin/env node
+// Plays a whole night in a real browser, and listens on the roof and in the next house.
+import assert from "node:assert/strict"
+import { setTimeout as sleep } from "node:timers/promises"
+import { withTab } from "./support/chromium.mjs"
+
+// This runs in the page, and taps each thing that's connected to the headphones.
+function installTaps() {
+  const connect = AudioNode.prototype.connect
+  const taps = []
+  AudioNode.prototype.connect = function (target, ...rest) {
+    if (target instanceof AudioDestinationNode) {
+      window.audio = this.context
+      taps.push(this.connect(new AnalyserNode(this.context, { fftSize: 32768 })))
+    }
+    return connect.call(this, target, ...rest)
+  }
+
+  window.decibels = () => taps.map(tap => {
+    const samples = new Float32Array(tap.fftSize)
+    tap.getFloatTimeDomainData(samples)
+    return 10 * Math.log10(1e-20 + samples.reduce((sum, x) => sum + x * x, 0) / samples.length)
+  })
+}
+
+// So does this. Every frame counts as a tenth of a second, which makes the night short.
+function hurryFrames() {
+  const request = requestAnimationFrame
+  let frames = 0, latest
+  window.requestAnimationFrame = callback => request(now => {
+    if (now !== latest) frames += 1
+    latest = now
+    callback(frames * 100)
+  })
+}
+
+// And this. It follows the readout's arrow for each player's highs, and opens any door that stops it.
+async function findEveryone() {
+  const one = selector => document.querySelector(selector)
+  const send = (type, code) => one("main").dispatchEvent(new KeyboardEvent(type, { code, bubbles: true }))
+  async function press(code) {
+    send("keydown", code)
+    await new Promise(resolve => requestAnimationFrame(() => setTimeout(resolve)))
+    send("keyup", code)
+  }
+
+  for (const [i, card] of document.querySelectorAll(".lineup button").entries()) {
+    await press(`Digit${i + 1}`)
+    while (!card.matches(".found")) {
+      const degrees = parseFloat(one(".readout li:last-child .arrow").style.rotate)
+      if (Math.abs(degrees) > 10) {
+        await press(degrees > 0 ? "ArrowRight" : "ArrowLeft")
+        continue
+      }
+
+      const before = one(".you").getBBox()
+      await press("ArrowUp")
+      const after = one(".you").getBBox()
+      const isStopped = Math.hypot(after.x - before.x, after.y - before.y) < 1
+      if (isStopped && one(".door")?.textContent.startsWith("Open")) await press("KeyE")
+    }
+  }
+}
+
+await withTab(process.env.SITE, async ({ send, run, address }) => {
+  async function expectSoon(what, condition) {
+    for (let tries = 0; !await run(condition); tries++) {
+      assert(tries < 300, `expected ${what}`)
+      await sleep(50)
+    }
+    console.log(what)
+  }
+
+  async function click(selector) {
+    const box = await run(`document.querySelector("${selector}").getBoundingClientRect().toJSON()`)
+    const at = { x: box.x + box.width / 2, y: box.y + box.height / 2, button: "left", clickCount: 1 }
+    for (const type of ["mousePressed", "mouseReleased"]) await send("Input.dispatchMouseEvent", { type, ...at })
+  }
+
+  await send("Page.enable")
+  await send("Emulation.setDeviceMetricsOverride", { width: 800, height: 520, deviceScaleFactor: 1, mobile: false })
+  await send("Page.addScriptToEvaluateOnNewDocument", { source: `(${installTaps})(); (${hurryFrames})()` })
+  await send("Page.navigate", { url: `${address}/?house=12` })
+  while (!await run(`!!document.querySelector(".welcome button")`)) await sleep(100)
+  await click(".welcome button")
+  await expectSoon("the band, muffled", "decibels()[0] > -50")
+
+  await run(`(${findEveryone})()`)
+  await click(".encore")
+  const arrival = await run("audio.currentTime")
+  await expectSoon("the band, out loud on the roof", `audio.currentTime > ${arrival + 1.5} && decibels()[0] > -26`)
+
+  await click(".ending .primary")
+  await expectSoon("the next house's band, and not the last one's", "decibels()[0] < -150 && decibels()[1] > -50")
+})
