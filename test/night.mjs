@@ -90,6 +90,8 @@ await withTab(process.env.SITE, async ({ send, run, address }) => {
   const arrival = await run("audio.currentTime")
   await expectSoon("the band, out loud on the roof", `audio.currentTime > ${arrival + 1.5} && decibels()[0] > -26`)
 
+  // A browser may pause the sound, as it does for a phone call.
+  await run("audio.suspend()")
   await click(".ending .primary")
   await expectSoon("the next house's band, and not the last one's", "decibels()[0] < -150 && decibels()[1] > -50")
 })
