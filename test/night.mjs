@@ -77,6 +77,23 @@ await withTab(process.env.SITE, async ({ send, run, address }) => {
     for (const type of ["mousePressed", "mouseReleased"]) await send("Input.dispatchMouseEvent", { type, ...at })
   }
 
+  async function pressIn(selector) {
+    await run(`document.querySelector("${selector}").focus()`)
+    const key = { key: "ArrowRight", code: "ArrowRight", windowsVirtualKeyCode: 39 }
+    for (const type of ["keyDown", "keyUp"]) await send("Input.dispatchKeyEvent", { type, ...key })
+  }
+
+  // A browser may pause the sound, as it does for a phone call. Any key or click brings it back.
+  async function expectToResume(selectors) {
+    for (const selector of selectors) {
+      for (const step of [pressIn, click]) {
+        await run("audio.suspend()")
+        await step(selector)
+        await expectSoon(`the sound again, after ${step.name} ${selector}`, `audio.state === "running"`)
+      }
+    }
+  }
+
   await send("Page.enable")
   await send("Emulation.setDeviceMetricsOverride", { width: 800, height: 520, deviceScaleFactor: 1, mobile: false })
   await send("Page.addScriptToEvaluateOnNewDocument", { source: `(${installTaps})(); (${hurryFrames})()` })
@@ -90,8 +107,8 @@ await withTab(process.env.SITE, async ({ send, run, address }) => {
   const arrival = await run("audio.currentTime")
   await expectSoon("the band, out loud on the roof", `audio.currentTime > ${arrival + 1.5} && decibels()[0] > -26`)
 
-  // A browser may pause the sound, as it does for a phone call.
-  await run("audio.suspend()")
-  await click(".ending .primary")
+  // These go back inside, up to the roof again, and on to another house.
+  await expectToResume(["h1", ".ending button:last-child", ".encore", ".ending .primary"])
   await expectSoon("the next house's band, and not the last one's", "decibels()[0] < -150 && decibels()[1] > -50")
+  await expectToResume([".stage", ".pad button", ".lineup button", ".plan", "[type=range]", "[type=checkbox]"])
 })
