@@ -9,12 +9,17 @@ import ./ui/roof { Roof }
 import ./ui/stage { Stage }
 import ./ui/street { Street }
 
+// Any key or click brings back sound that the browser has paused.
+fn keep_playing() {
+  if night.phase != :street { band.wake() }
+}
+
 fn key_down(event: KeyEvent) {
+  keep_playing()
   if night.phase != :indoors or event.in_text_field or event.ctrl or event.meta or event.alt {
     return
   }
 
-  band.wake()
   controls.key_down(event)
   if event.repeat { return }
   if event.code == "KeyE" { night.use_door() }
@@ -24,7 +29,12 @@ fn key_down(event: KeyEvent) {
 }
 
 view Page() {
-  <main class="dark" on.keydown={key_down(event)} on.keyup={controls.key_up(event)}>
+  <main
+    class="dark"
+    on.keydown={key_down(event)}
+    on.keyup={controls.key_up(event)}
+    on.pointerup={keep_playing()}
+  >
     match night.phase {
       :street => <Street/>
       :indoors => <Indoors/>
@@ -54,7 +64,10 @@ view Indoors() {
           value={band.volume}
           on.input={band.set_volume(value)}
           // The arrows work the slider for someone who tabs to it, but go on walking after a click.
-          on.keydown={if event.key.starts_with("Arrow") { event.stop_propagation() }}
+          on.keydown={
+            keep_playing()
+            if event.key.starts_with("Arrow") { event.stop_propagation() }
+          }
           on.click={Window.focus("stage")}
         />
       </label>

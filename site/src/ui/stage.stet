@@ -60,7 +60,7 @@ fn shot(width: F64, height: F64) -> Shot {
 }
 
 pub view Stage() {
-  <section class="stage" id="stage" tabindex="-1" on.pointerup={band.wake()}>
+  <section class="stage" id="stage" tabindex="-1">
     <Picture/>
     <header>
       <p class="place" aria-live="polite">{night.house.place_name(night.cell)}</p>
