@@ -91,6 +91,12 @@ test "a link names a house, which can be swapped for another before going in" {
   expect number != "12" and tab.address() == "/?house={number}"
 }
 
+test "after swapping a linked house on the street, the address is the new one's" {
+  tab = open_tab("/?house=12")
+  tab.click("Try another house")
+  expect tab.address() == "/?house={text_of(tab, ".outdoors text")}"
+}
+
 test "a link to a house that doesn't exist leads to one that does" {
   tab = open_tab("/?house={each("0", "1000", "attic")}")
   expect text_of(tab, ".outdoors text").to_int() is some(1..=999)
