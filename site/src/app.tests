@@ -97,6 +97,16 @@ test "after swapping a linked house on the street, the address is the new one's"
   expect tab.address() == "/?house={text_of(tab, ".outdoors text")}"
 }
 
+test "however a house was chosen, reloading leads back to it" {
+  tab = open_tab(each("/", "/?house=12", "/?house=attic"))
+  (swaps, goes_in) = each((0, true), (1, false), (2, false), (2, true))
+  for _ in 0..swaps { tab.click("Try another house") }
+  chosen = text_of(tab, ".when")
+  if goes_in { tab.click("Put on headphones and go in") }
+  tab.reload()
+  expect text_of(tab, ".when") == chosen
+}
+
 test "a link to a house that doesn't exist leads to one that does" {
   tab = open_tab("/?house={each("0", "1000", "attic")}")
   expect text_of(tab, ".outdoors text").to_int() is some(1..=999)
