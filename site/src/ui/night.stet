@@ -55,9 +55,11 @@ fn first_number() -> HouseNumber {
   }
 }
 
+fn update_link() { router.replace("?house={@house.number}") }
+
 pub fn go_in() {
   @phase = :indoors
-  router.replace("?house={@house.number}")
+  update_link()
 }
 
 pub fn go_to_the_roof() { @phase = :roof }
@@ -72,6 +74,7 @@ pub fn choose_another_house() {
   @doors_tried = Set()
   @followed = none
   @last_found = none
+  update_link()
 }
 
 pub fn advance(intent: Intent, seconds: F64) {
