@@ -170,3 +170,49 @@ pub proof fn more_loss_on_links_is_more_on_routes(
     more_loss_on_links_is_more_on_routes(clear, muffled, steps[1..], muffled.links[steps[0]].to, to)
   }
 }
+
+// Whether some route gets there in at most this many steps.
+pub spec fn Network.connects(self, from: Size, to: Size, most: Int) -> Bool {
+  any steps: [Size] { steps.size <= most and @is_route(steps, from, to) }
+}
+
+pub proof fn connections_join(
+  network: Network,
+  from: Size,
+  via: Size,
+  to: Size,
+  before: Int,
+  after: Int,
+) {
+  require network.connects(from, via, before) and network.connects(via, to, after)
+  require before + after <= Size.max_items()
+  claim network.connects(from, to, before + after)
+
+  prove every first: [Size] {
+    every second: [Size] {
+      if network.is_route(first, from, via)
+          and network.is_route(second, via, to)
+          and first.size + second.size <= before + after {
+        network.connects(from, to, before + after)
+      }
+    }
+  } by {
+    routes_join(network, first, second, from, via, to)
+  }
+}
+
+proof fn routes_join(
+  network: Network,
+  first: [Size],
+  second: [Size],
+  from: Size,
+  via: Size,
+  to: Size,
+) {
+  require network.is_route(first, from, via) and network.is_route(second, via, to)
+  claim network.is_route(first + second, from, to)
+
+  if first.size > 0 {
+    routes_join(network, first[1..], second, network.links[first[0]].to, via, to)
+  }
+}

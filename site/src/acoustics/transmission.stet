@@ -173,3 +173,71 @@ pub proof fn closing_doors_is_never_louder(
     listener,
   )
 }
+
+// Sound can go wherever a person can, so no search comes back empty, whichever doors are shut.
+pub proof fn there_is_always_a_route(
+  layout: Layout,
+  fabric: Fabric,
+  open_doors: Set<Size>,
+  band: Band,
+  source: Size,
+  listener: Size,
+  found: Route?,
+) {
+  require fabric.matches(layout) and source < fabric.size and listener < fabric.size
+  require fabric.network(open_doors, band).is_best(found, source, listener)
+  claim found is not none
+
+  sound_reaches_every_cell(layout, fabric, open_doors, band, source, listener)
+}
+
+proof fn sound_reaches_every_cell(
+  layout: Layout,
+  fabric: Fabric,
+  open_doors: Set<Size>,
+  band: Band,
+  from: Size,
+  to: Size,
+) {
+  require fabric.matches(layout) and from < layout.cells.size and to < layout.cells.size
+  claim fabric.network(open_doors, band).connects(from, to, max(from, to))
+  decreases from + to
+
+  network = fabric.network(open_doors, band)
+  if from == to {
+    prove network.is_route([], from, to)
+    return
+  }
+
+  // Whichever end was dug later takes a step toward the start.
+  via = layout.earlier_neighbor(max(from, to))
+  if from > to {
+    sound_takes_every_exit(layout, fabric, open_doors, band, from, via)
+    sound_reaches_every_cell(layout, fabric, open_doors, band, via, to)
+    routes.connections_join(network, from, via, to, 1, max(via, to))
+  } else {
+    sound_reaches_every_cell(layout, fabric, open_doors, band, from, via)
+    sound_takes_every_exit(layout, fabric, open_doors, band, via, to)
+    routes.connections_join(network, from, via, to, max(from, via), 1)
+  }
+}
+
+proof fn sound_takes_every_exit(
+  layout: Layout,
+  fabric: Fabric,
+  open_doors: Set<Size>,
+  band: Band,
+  from: Size,
+  to: Size,
+) {
+  require fabric.matches(layout) and layout.leads(from, to)
+  claim fabric.network(open_doors, band).connects(from, to, 1)
+
+  side = Direction.all.first_where(it => layout.exit(from, it)?.to == to) else never
+  barrier: Barrier = if layout.exit(from, side)?.door is some(door) { :door(door) } else { :air }
+  passage = Passage { from, to, barrier }
+  prove passage.is_on(layout, side)
+  prove fabric.passages.has(passage)
+  step = fabric.passages.find(passage) else never
+  prove fabric.network(open_doors, band).is_route([step], from, to)
+}

@@ -118,7 +118,7 @@ pub spec fn Layout.walk_to(self, goal: Size) -> [Size] {
   @walk_to(@earlier_neighbor(goal)) + [goal]
 }
 
-spec fn Layout.earlier_neighbor(self, id: Size) -> Size {
+pub spec fn Layout.earlier_neighbor(self, id: Size) -> Size {
   require 0 < id < @cells.size
   claim result < id and @leads(id, result) and @leads(result, id)
 
