@@ -236,8 +236,6 @@ proof fn sound_takes_every_exit(
   side = Direction.all.first_where(it => layout.exit(from, it)?.to == to) else never
   barrier: Barrier = if layout.exit(from, side)?.door is some(door) { :door(door) } else { :air }
   passage = Passage { from, to, barrier }
-  prove passage.is_on(layout, side)
-  prove fabric.passages.has(passage)
   step = fabric.passages.find(passage) else never
   prove fabric.network(open_doors, band).is_route([step], from, to)
 }
