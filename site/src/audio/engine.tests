@@ -41,6 +41,29 @@ test "every player has something to hear in every band" {
   }
 }
 
+test "turning one player up plays their part, and nobody else's" {
+  music = arranger.arrange(1)
+  for player in Player.all {
+    part = music.bars.map(bar => bar.filter(note => note.player() == player))
+    sources = Band.all.map(band => source(player, band))
+    expect record(sources, music: music) == record(sources, music: Score { ..music, bars: part })
+  }
+}
+
+// The pitch of a sine wave that's as loud, and that changes as fast.
+fn typical_hertz(samples: [F64]) -> F64 {
+  changes = List.filled_by(samples.size - 1, i => samples[i + 1] - samples[i])
+  10.0.pow((decibels(changes) - decibels(samples)) / 20.0) * F64(rate) / tau
+}
+
+test "the band's lows, mids and highs are at those pitches" {
+  hertz = Band.all.map(band => {
+    typical_hertz(record(Player.all.map(player => source(player, band))).left)
+  })
+
+  expect hertz[0] < 200.0 and 450.0 < hertz[1] < 900.0 and hertz[2] > 2000.0
+}
+
 test "a tenth of the gain is twenty decibels quieter" {
   (loud, soft) = (record([source(:piano, :middle)]), record([source(:piano, :middle, gain: 0.1)]))
   expect (decibels(loud.left) - decibels(soft.left)).is_near(20.0, 0.1)

@@ -1,4 +1,5 @@
 import ./grid { Direction, Spot }
+import ./space
 
 fn check_house(house: Building) {
   cells = house.layout.cells
@@ -22,4 +23,18 @@ test "every house on the street seats the band in five apartments, and no two ce
 test "a number always gives the same house, and its neighbor is different" {
   expect design(12) == design(12)
   expect design(12).layout != design(13).layout
+}
+
+// The layout's own rule would let an exit change floors with no stairs under it.
+test "in every house, the floor is at the same height on both sides of each exit" {
+  set_time_limit(120s)
+  for number in 1..=999 {
+    plan = design(number).layout
+    for id, cell in plan.cells {
+      for side in Direction.all {
+        exit = plan.exit(id, side) else continue
+        expect space.threshold(cell, side) == space.threshold(plan.cells[exit.to], side.opposite())
+      }
+    }
+  }
 }
