@@ -46,10 +46,13 @@ closed door. Where no room was built, the house is solid and carries no sound.
   routes.stet).
 - Proved: the mix has each of those fifteen once, at a gain that depends only on its loss and on
   who is being listened for (play/mixer.stet).
-- Checked on every call: each player has some route to the listener.
+- Proved: each player has some route to the listener, whichever doors are shut
+  (acoustics/transmission.stet).
 - Only tested: the size of each loss, the cells' heights, the hints' wording, and turning a route
   into a level and a direction in the headphones. A plain model works out the passages, the losses
   and the words again in generated houses (acoustics/survey.tests).
+- Only tested, for every cell of all 999 houses: the highs come by a way that can be walked, and
+  never through a wall or a floor (acoustics/transmission.tests).
 
 **Closing a door never makes that route louder.**
 
@@ -61,8 +64,8 @@ closed door. Where no room was built, the house is solid and carries no sound.
   was (play/doors.tests).
 - Not promised: that each ear gets less. A new route may come from another direction, and the
   listener's head dulls what's behind it or on its far side. So a sound can be clearer in one ear,
-  or in both, by just what turning would have given it. In house 12, one door sends the bass's highs
-  from behind to ahead at the same loss, and both ears gain about 3 dB.
+  or in both, by just what turning would have given it. In house 9, one door sends the drums' highs
+  from behind to ahead at the same loss, and both ears gain about 5 dB. In house 3, one ear gains 8.
 
 **All five players stay on the same beat of the same bar.** They share one score and one clock.
 Sound takes no time to cross the building, so a distant player doesn't lag either.
@@ -82,18 +85,23 @@ Sound takes no time to cross the building, so a distant player doesn't lag eithe
   (house/layout.stet and building.stet).
 - Checked on every call: a cell is dug only beside an earlier one, and in a spot that's free. It's
   proved from those checks that no two cells overlap.
-- Only tested, for all 999 houses: the generator finishes, and every apartment's rooms can be shut.
-  A simulated listener who walks toward the highs gets past the furniture and doors to each player
-  from the start, and also to all five in one shuffled order, leaving the doors open. In generated
-  cases it sets out from any cell, with any doors open (play/street.tests).
+- Only tested, for all 999 houses: the generator finishes, no way between two cells has a drop in
+  it, and every apartment's rooms can be shut. A simulated listener who walks toward the highs gets
+  past the furniture and doors to each player from the start, and also to all five in one shuffled
+  order, leaving the doors open. In generated cases it sets out from any cell, with any doors open
+  (play/street.tests).
+- Only tested, in generated cases: someone who blunders round a player's room, at any frame rates,
+  always has room to stand and can walk away (play/walker.tests).
 
 Two smaller rules are proved as well. A stride never takes the listener to another cell through a
 wall or a closed door (play/walker.stet). Visiting a cell finds just the players in its room, and
 nobody who has been found is lost (play/notebook.stet).
 
 Page tests play a whole night with the keyboard, and read back the plan, the levels and the result.
+For all 999 houses, it's tested that no player's mark or name covers another's on the plan.
 test/listen.mjs measures the built page's real output in each ear, and as a door opens and closes.
-The sound has been measured in these ways, but nobody has yet judged it by listening.
+test/night.mjs listens on the roof and in the next house, and checks that a key or a click resumes
+sound that the browser has paused. Nobody has yet judged the sound by listening.
 
 ## Working on it
 
