@@ -25,8 +25,23 @@ that one of them is heard by.
 The hints name the most telling thing on a route: a floor or a ceiling, or else a wall, stairs or a
 door. If a route goes both down and up, they name the last floor or flight that it crosses.
 
-There are 999 houses, and a link such as `?house=12` always leads to the same one. Nothing is saved,
-so reloading starts that house again.
+There are 999 houses, and a link such as `?house=12` always leads to the same one.
+
+## What's remembered
+
+The browser remembers one night, in the house that you last went into: where you stand and face,
+the open doors, who's been found, what's been explored, the time, and the doors counted for the
+result. A reload may lose a second of walking and time, but never a player found or a door worked.
+
+- That house's link, or an address that names no valid house, opens on its street. The street says
+  how many have been found, and offers **Carry on** and **Start again**.
+- Time doesn't run on the street or while the page is closed. A finished night carries on indoors,
+  with its result unchanged.
+- Looking at another house from the street forgets nothing. Going into it, or starting again,
+  replaces the night.
+- Volume and Ears only are remembered, for all houses alike.
+- If what's stored can't be read, or names a place or a door that the house doesn't have, the street
+  offers a fresh night. If the browser won't store anything, the page plays on without saying so.
 
 ## The rules, and how they're checked
 
@@ -54,7 +69,8 @@ closed door. Where no room was built, the house is solid and carries no sound.
 - Only tested, for every cell of all 999 houses: the highs come by a way that can be walked, and
   never through a wall or a floor (acoustics/transmission.tests).
 
-**Closing a door never makes that route louder.**
+**Closing a door never makes that route louder.** It's settled that this is about the route, and not
+about each ear. The dulling from behind stays, since the listener steers by it.
 
 - Proved: whichever doors are closed, each of the fifteen arrivals loses at least as much as it did
   before (acoustics/hearing.stet).
@@ -62,7 +78,7 @@ closed door. Where no room was built, the house is solid and carries no sound.
 - Only tested: in the samples, closing a door takes away just the added loss for someone who faces
   the sound, and the band doesn't swell on the way. A route that doesn't pass that door stays as it
   was (play/doors.tests).
-- Not promised: that each ear gets less. A new route may come from another direction, and the
+- By design, an ear may still get more. A new route may come from another direction, and the
   listener's head dulls what's behind it or on its far side. So a sound can be clearer in one ear,
   or in both, by just what turning would have given it. In house 9, one door sends the drums' highs
   from behind to ahead at the same loss, and both ears gain about 5 dB. In house 3, one ear gains 8.
