@@ -1,0 +1,26 @@
+#!/usr/bin/env node
+// Presses the number pad's keys in a real browser, since a page test has no names for them.
+import assert from "node:assert/strict"
+import { setTimeout as sleep } from "node:timers/promises"
+import { withTab } from "./support/chromium.mjs"
+
+// This runs in the page, and gives the instrument that's being listened for once it's been drawn.
+async function followed() {
+  await new Promise(requestAnimationFrame)
+  return document.querySelector("[aria-pressed=true] strong")?.textContent ?? "everyone"
+}
+
+await withTab(process.env.SITE, async ({ send, run, address }) => {
+  async function expectToChoose(key, expected) {
+    for (const type of ["keyDown", "keyUp"]) await send("Input.dispatchKeyEvent", { type, ...key })
+    assert.equal(await run(`(${followed})()`), expected, `expected ${expected} after ${JSON.stringify(key)}`)
+  }
+
+  await send("Page.navigate", { url: `${address}/?house=12` })
+  while (!await run(`!!document.querySelector(".welcome button")`)) await sleep(100)
+  await run(`document.querySelector(".welcome button").click()`)
+
+  await expectToChoose({ code: "Numpad2", key: "2" }, "Drums")
+  await expectToChoose({ code: "Numpad2", key: "2" }, "everyone")
+  await expectToChoose({ code: "Numpad2", key: "ArrowDown" }, "everyone")
+})
