@@ -16,7 +16,7 @@ localhost.
 | Walk and turn | The arrow keys, or the arrows on the screen. W and S walk too, and A and D step sideways |
 | Look round | Drag the picture |
 | Open or close a door | E, or the button that appears |
-| Listen for one player | 1 to 5, or their card. Choose them again to hear everyone |
+| Listen for one player | Their card, or 1 to 5 on the top row or, with Num Lock on, the number pad. Choose them again to hear everyone |
 
 Listening for a player turns them up and the others down, and shows how their sound is reaching
 you. **Ears only** hides those hints. The plan marks each player you've found, and draws the routes

@@ -24,8 +24,15 @@ fn key_down(event: KeyEvent) {
   if event.repeat { return }
   if event.code == "KeyE" { night.use_door() }
   for i, player in Player.all {
-    if event.code == "Digit{i + 1}" { night.follow(player) }
+    if is_number_key(event, i + 1) { night.follow(player) }
   }
+}
+
+// The top row goes by place, to suit any layout. The number pad's places are the same whether Num
+// Lock is on or off, but it's only on if they give digits without Shift.
+fn is_number_key(event: KeyEvent, number: Int) -> Bool {
+  event.code == "Digit{number}"
+    or (event.code == "Numpad{number}" and event.key == "{number}" and not event.shift)
 }
 
 view Page() {
