@@ -6,6 +6,7 @@ import ../house/architect
 import ../house/building { Building }
 import ../house/grid { Direction }
 import ../house/space
+import ../music/player { Player }
 import ./blueprint
 
 // The stairs are to the left of the start, and 4A is two cells on, to the right.
@@ -71,6 +72,13 @@ pub fn walk_to_room(tab: BrowserTab, from: Size, goal: Size, building: Building 
   }
 
   at
+}
+
+pub fn find_everyone(tab: BrowserTab) {
+  var at: Size = 0
+  for player in [Player.drums, :piano, :vibes, :bass, :sax] {
+    at = walk_to_room(tab, at, house.seat(player))
+  }
 }
 
 // Walks to the middle of the next cell. If a door is shut, it turns to open that, and turns back.

@@ -1,6 +1,6 @@
 import test_tabs { css, wait }
 import ../music/player { Player }
-import ./driver { enter, house, place, text_of, walk_to_room }
+import ./driver { enter, find_everyone, house, place, text_of, walk_to_room }
 
 with test_tabs
 
@@ -36,4 +36,16 @@ test "a whole night: find all five, go up to the roof, and start again in anothe
   expect number != "12" and text_of(tab, "h1") == "{number} Cadence Street"
   expect tab.is_visible("0 of 5 found") and place(tab) == "Floor 4, hall"
   expect tab.count(css(".pin, .doorway.open, .plan .route, .greeting p, .encore, aside > p")) == 0
+}
+
+test "the roof has the same Volume as indoors" {
+  set_time_limit(10m)
+  tab = enter()
+  find_everyone(tab)
+  tab.type("Volume", "40")
+  tab.click(encore)
+  expect tab.value("Volume") == "40"
+  tab.type("Volume", "0")
+  tab.click("Go back inside")
+  expect tab.value("Volume") == "0"
 }
