@@ -1,9 +1,10 @@
 // Goes up to the roof, and measures the samples that come out of the engine.
 import ../acoustics/hearing
+import ../acoustics/survey
 import ../acoustics/transmission { Fabric }
 import ../audio/engine { Engine, Mix }
 import ../house/architect
-import ../house/building { Building }
+import ../house/building { Building, HouseNumber }
 import ../music/arranger
 import ../music/player { Player }
 import ./mixer
@@ -56,4 +57,28 @@ test "from house 3's hall, the roof begins within 3 dB of it, and ends over 15 d
   expect trip.going_up[0].is_near(trip.staying[0], 3.0)
   expect trip.going_up[15].is_near(trip.on_the_roof[15], 0.1)
   expect trip.going_up[15] > trip.staying[15] + 15.0
+}
+
+test "whatever the listener was hearing, the band swells from that to the roof in three seconds" (
+  number: HouseNumber,
+  place: u16,
+  seed: u16,
+  followed: Player?,
+) {
+  set_time_limit(2m)
+  house = architect.design(number)
+  cell = place % house.layout.cells.size
+  listener = Walker { cell, feet: house.center(cell), heading: F64(seed) }
+  indoors =
+    heard_by(house, listener, open_doors: survey.some_doors(house, seed), followed: followed)
+  trip = Trip(house, indoors, 2 + seed % 8)
+  expect trip.going_up[0].is_near(trip.staying[0], 3.0)
+  for quarter in 13..16 {
+    expect trip.going_up[quarter].is_near(trip.on_the_roof[quarter], 0.1)
+  }
+
+  // If there's far to go, it's well on its way after a second and a half, and not there yet.
+  if trip.on_the_roof[6] > trip.staying[6] + 10.0 {
+    expect trip.staying[6] + 2.0 < trip.going_up[6] < trip.on_the_roof[6] - 2.0
+  }
 }
