@@ -1,6 +1,5 @@
 // Turns what reaches the listener into what the engine should play.
 import ../acoustics/hearing { Arrival }
-import ../acoustics/transmission { Band }
 import ../audio/ears { Placement }
 import ../audio/engine { Mix, Source }
 import ../house/building { Building, RoomKind }
@@ -59,12 +58,34 @@ pub fn indoors(
   Mix { sources, echo: echo_in(building.room_at(listener.cell).kind) }
 }
 
-// On the roof the players stand in a row, from left to right.
-pub fn on_the_roof() -> Mix {
-  sources = Player.all.flat_map(player => {
-    placement = Placement { gain: 0.85, bearing: F64(Int(player) - 2) * 0.3 }
-    Band.all.map(band => Source { player, band, placement })
+const swell_seconds = 3.0
+
+// The mix this long after the listener has come up from hearing `indoors`. It swells from that
+// until the players stand in a row, from left to right.
+pub fn on_the_roof(indoors: Mix, seconds: F64) -> Mix {
+  // Nobody drops out of the mix on the way.
+  claim result.sources.size == indoors.sources.size
+  claim every i in 0..indoors.sources.size {
+    result.sources[i].player == indoors.sources[i].player
+      and result.sources[i].band == indoors.sources[i].band
+  }
+
+  // It eases in, since even a small share of the roof is loud beside a quiet hall.
+  elapsed = min(seconds / swell_seconds, 1.0)
+  share = elapsed * elapsed * (3.0 - 2.0 * elapsed)
+  sources = indoors.sources.map(source => {
+    in_the_row = Placement { gain: 0.85, bearing: F64(Int(source.player) - 2) * 0.3 }
+    Source { ..source, placement: between(source.placement, in_the_row, share) }
   })
 
-  Mix { sources, echo: 0.1 }
+  Mix { sources, echo: indoors.echo + (0.1 - indoors.echo) * share }
+}
+
+// A gain's square root is about how loud it seems. Going by decibels would keep the faintest
+// players out of earshot until the last second.
+fn between(from: Placement, to: Placement, share: F64) -> Placement {
+  Placement {
+    gain: (from.gain.sqrt() + (to.gain.sqrt() - from.gain.sqrt()) * share).powi(2),
+    bearing: from.bearing + space.wrapped(to.bearing - from.bearing) * share,
+  }
 }

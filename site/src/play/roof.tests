@@ -1,8 +1,9 @@
 // Goes up to the roof, and measures the samples that come out of the engine.
 import ../acoustics/hearing
 import ../acoustics/survey
-import ../acoustics/transmission { Fabric }
-import ../audio/engine { Engine, Mix }
+import ../acoustics/transmission { Band, Fabric }
+import ../audio/ears { Placement }
+import ../audio/engine { Engine, Mix, Source }
 import ../house/architect
 import ../house/building { Building, HouseNumber }
 import ../music/arranger
@@ -23,6 +24,16 @@ fn heard_by(
 ) -> Mix {
   arrivals = hearing.listen(house, Fabric.of(house.layout), open_doors, listener.cell)
   mixer.indoors(house, arrivals, listener, followed: followed)
+}
+
+// The roof once the swell is over.
+fn all_in_a_row() -> Mix {
+  sources = Player.all.flat_map(player => {
+    placement = Placement { gain: 0.85, bearing: [-0.6, -0.3, 0.0, 0.3, 0.6][Int(player)] }
+    Band.all.map(band => Source { player, band, placement })
+  })
+
+  Mix { sources, echo: 0.1 }
 }
 
 // Plays on for some quarters of a second, and gives the level of each in decibels.
@@ -46,8 +57,8 @@ fn Trip.new(house: Building, indoors: Mix, quarters_before: Size) -> Trip {
   var goes = copy stays, is_there = copy stays
   Trip {
     staying: levels(edit stays, 16, _ => indoors),
-    going_up: levels(edit goes, 16, _ => mixer.on_the_roof()),
-    on_the_roof: levels(edit is_there, 16, _ => mixer.on_the_roof()),
+    going_up: levels(edit goes, 16, seconds => mixer.on_the_roof(indoors, seconds)),
+    on_the_roof: levels(edit is_there, 16, _ => all_in_a_row()),
   }
 }
 

@@ -69,9 +69,12 @@ fn play(context: AudioContext) {
   node.connect(amplifier)
   amplifier.connect(context.destination)
 
+  // This is by the sound's own clock, so a swell waits for as long as the browser pauses the sound.
+  var came_up_at: F64? = none
   loop {
     amplifier.gain.set_target_at_time((F64(@volume) / 100.0).powi(2), context.current_time, 0.05)
-    mix = current_mix()
+    came_up_at = if night.phase == :roof { came_up_at else context.current_time } else { none }
+    mix = current_mix(came_up_at.map(then => context.current_time - then))
     effects = night.take_effects()
     played = await kept.run((edit it) => {
       it.set_mix(mix)
@@ -85,7 +88,7 @@ fn play(context: AudioContext) {
   }
 }
 
-fn current_mix() -> Mix {
-  if night.phase == :roof { return mixer.on_the_roof() }
-  mixer.indoors(night.house, night.arrivals, night.listener, followed: night.followed)
+fn current_mix(seconds_on_the_roof: F64?) -> Mix {
+  indoors = mixer.indoors(night.house, night.arrivals, night.listener, followed: night.followed)
+  mixer.on_the_roof(indoors, seconds_on_the_roof else return indoors)
 }
