@@ -26,7 +26,7 @@ The hints name the most telling thing on a route: a floor or a ceiling, or else 
 door. If a route goes both down and up, they name the last floor or flight that it crosses.
 
 On each trip to the roof, the band swells over three seconds from what you were hearing. Going back
-inside or to another house gives the indoor mix at once.
+inside or to another house gives the indoor mix at once. The roof has the same Volume as indoors.
 
 There are 999 houses, and a link such as `?house=12` always leads to the same one.
 

@@ -34,8 +34,9 @@ aside header { display: flex; flex-wrap: wrap; align-items: baseline; justify-co
 aside h1 { margin: 0; font-size: 1.25rem; font-weight: 400 }
 aside p { margin: 0; color: var(--faint-ink) }
 aside footer { display: flex; flex-wrap: wrap; align-items: center; justify-content: space-between; gap: 0.5rem 1rem }
-aside label { display: flex; align-items: center; gap: 0.5rem; margin: 0; font-weight: 400 }
-aside input[type="range"] { width: 6rem }
+
+label { display: flex; align-items: center; gap: 0.5rem; margin: 0; font-weight: 400 }
+input[type="range"] { width: 6rem }
 
 .outdoors {
   grid-area: 1 / 1 / -1 / -1;

@@ -107,8 +107,8 @@ await withTab(process.env.SITE, async ({ send, run, address }) => {
   const arrival = await run("audio.currentTime")
   await expectSoon("the band, out loud on the roof", `audio.currentTime > ${arrival + 1.5} && decibels()[0] > -26`)
 
-  // These go back inside, up to the roof again, and on to another house.
-  await expectToResume(["h1", ".ending button:last-child", ".encore", ".ending .primary"])
+  // The last three go back inside, up to the roof again, and on to another house.
+  await expectToResume(["h1", "[type=range]", ".ending button:last-child", ".encore", ".ending .primary"])
   await expectSoon("the next house's band, and not the last one's", "decibels()[0] < -150 && decibels()[1] > -50")
   await expectToResume([".stage", ".pad button", ".lineup button", ".plan", "[type=range]", "[type=checkbox]"])
 })

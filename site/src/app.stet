@@ -8,6 +8,7 @@ import ./ui/plan { Plan }
 import ./ui/roof { Roof }
 import ./ui/stage { Stage }
 import ./ui/street { Street }
+import ./ui/volume { Volume }
 
 // Any key or click brings back sound that the browser has paused.
 fn keep_playing() {
@@ -61,23 +62,8 @@ view Indoors() {
     <Plan/>
     if band.is_unavailable { <p role="alert">"This browser wouldn't start the sound."</p> }
     <footer>
-      <label>
-        "Volume"
-        <input
-          type="range"
-          min="0"
-          max="100"
-          step="5"
-          value={band.volume}
-          on.input={band.set_volume(value)}
-          // The arrows work the slider for someone who tabs to it, but go on walking after a click.
-          on.keydown={
-            keep_playing()
-            if event.key.starts_with("Arrow") { event.stop_propagation() }
-          }
-          on.click={Window.focus("stage")}
-        />
-      </label>
+      // After a click, the arrows go on walking.
+      <Volume on.click={Window.focus("stage")}/>
       <label>
         <input
           type="checkbox"

@@ -15,3 +15,4 @@ button { min-height: 2.75rem; padding-inline: 1.25rem; border-radius: 2rem }
 circle { fill: #ffe3a6; stroke: #ffc9782e; stroke-width: 16 }
 
 .row { justify-content: center }
+.volume { padding: 0.4rem 1.25rem; border-radius: 2rem; background: #0d0c12d9; font-size: 1rem }

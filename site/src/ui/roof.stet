@@ -4,6 +4,7 @@ import ./band
 import ./lineup { Figure }
 import ./night
 import ./skyline { Skyline }
+import ./volume { Volume }
 
 fn clock_text(seconds: Int) -> Text { "{seconds / 60}:{(seconds % 60).zero_pad(2)}" }
 
@@ -42,6 +43,7 @@ pub view Roof() {
         </button>
         <button on.click={night.go_in()}>"Go back inside"</button>
       </div>
+      <div class="volume"><Volume/></div>
     </div>
   </section>
 }

@@ -1,0 +1,22 @@
+// The Volume slider, which is on each screen that has sound.
+import ./band
+
+pub view Volume(...input) {
+  <label>
+    "Volume"
+    <input
+      type="range"
+      min="0"
+      max="100"
+      step="5"
+      value={band.volume}
+      on.input={band.set_volume(value)}
+      // The arrows work the slider for someone who tabs to it, so the page doesn't hear them.
+      on.keydown={
+        band.wake()
+        if event.key.starts_with("Arrow") { event.stop_propagation() }
+      }
+      ...
+    />
+  </label>
+}
