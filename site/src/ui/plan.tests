@@ -1,6 +1,6 @@
-import test_tabs { css }
+import test_tabs { BrowserTab, css }
 import ../house/architect
-import ./driver { enter, house, place, text_of, walk_to_room, you }
+import ./driver { enter, find_everyone, house, place, text_of, walk_to_room, you }
 
 with test_tabs
 
@@ -34,4 +34,39 @@ test "two players who share a wall each have a mark and a name that can be seen"
   boxes = tab.bounding_boxes(css(".pin text, .pin circle:not(.halo)"))
   expect boxes.size == 4
   for i, box in boxes { expect not boxes[..i].any(other => other.overlaps(box)) }
+}
+
+// With all five found, one tap at most has to show the whole plan in a window of this size.
+fn check_readable(tab: BrowserTab, width: Int, height: Int) {
+  tab.resize(width, height)
+  if tab.is_visible("Show the plan") {
+    expect is_on_screen(tab, "Show the plan", width, height)
+    tab.tap("Show the plan")
+  }
+
+  expect text_of(tab, ".pin") == "Double bass | Drums | Piano | Vibraphone | Saxophone"
+  expect tab.count(css(".slab")) == 4 and tab.count(css(".plan .route")) == 3
+  expect is_on_screen(tab, css(".slab, .floor, .you, .route, .pin text, .legend"), width, height)
+
+  // A mark is as wide as its name's type is high, whatever the plan's scale.
+  marks = tab.bounding_boxes(css(".pin circle:not(.halo)"))
+  names = tab.bounding_boxes(css(".pin text"))
+  for mark in marks { expect mark.width >= 11.0 }
+  for name in names { expect name.height >= 12.0 }
+  boxes = marks + names
+  for i, box in boxes { expect not boxes[..i].any(other => other.overlaps(box)) }
+  tab.press("escape")
+}
+
+fn is_on_screen(tab: BrowserTab, target: Str, width: Int, height: Int) -> Bool {
+  tab.bounding_boxes(target).all(box => {
+    0.0 <= box.x <= F64(width) - box.width and 0.0 <= box.y <= F64(height) - box.height
+  })
+}
+
+test "on a phone, upright or sideways, one tap shows the whole plan with names that can be read" {
+  set_time_limit(10m)
+  tab = enter()
+  find_everyone(tab)
+  for (width, height) in [(844, 390), (667, 375), (390, 700)] { check_readable(tab, width, height) }
 }
