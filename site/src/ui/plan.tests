@@ -70,3 +70,14 @@ test "on a phone, upright or sideways, one tap shows the whole plan with names t
   find_everyone(tab)
   for (width, height) in [(844, 390), (667, 375), (390, 700)] { check_readable(tab, width, height) }
 }
+
+test "the plan can be read in any phone's or tablet's window that's 667 wide or 700 high" {
+  set_time_limit(10m)
+  tab = enter()
+  find_everyone(tab)
+  for width in [360, 430, 600, 667, 768, 932, 1180] {
+    for height in [375, 430, 600, 670, 700, 820, 1180] {
+      if width >= 667 or height >= 700 { check_readable(tab, width, height) }
+    }
+  }
+}
