@@ -59,7 +59,7 @@ view Indoors() {
       <h1>"{night.house.number} Cadence Street"</h1>
       <p role="status">"{night.notes.found.size} of 5 found"</p>
     </header>
-    <Plan/>
+    <Plan sheet={:tall}/>
     if band.is_unavailable { <p role="alert">"This browser wouldn't start the sound."</p> }
     <footer>
       // After a click, the arrows go on walking.

@@ -7,7 +7,7 @@ import ../house/building { Building }
 import ../house/grid { Direction }
 import ../house/space
 import ../music/player { Player }
-import ./blueprint
+import ./blueprint { Sheet }
 
 // The stairs are to the left of the start, and 4A is two cells on, to the right.
 pub const house = architect.design(12)
@@ -85,7 +85,7 @@ pub fn find_everyone(tab: BrowserTab) {
 pub fn step(tab: BrowserTab, from: Size, side: Direction, building: Building = house) -> Size {
   exit = building.layout.exit(from, side) else panic("there's a wall there")
   if exit.door is some(door)
-      and tab.count(css(".doorway.open[d='{blueprint.door(building, door)}']")) == 0 {
+      and tab.count(css(".doorway.open[d='{Sheet.tall.door(building, door)}']")) == 0 {
     (there, back) = if side == :north { ("left", "right") } else { ("right", "left") }
     turning = 700ms * (Int(side) - Int(Direction.east)).abs()
     hold(tab, there, turning)
@@ -94,7 +94,7 @@ pub fn step(tab: BrowserTab, from: Size, side: Direction, building: Building = h
   }
 
   // Seven frames fall short of the middle and eight go past it, so it takes whichever evens out.
-  (now, middle) = (you(tab), blueprint.mark_of(building, from))
+  (now, middle) = (you(tab), Sheet.tall.mark_of(building, from))
   south = now.y - middle.y
   lead = space.Point { x: now.x - middle.x + south * 2.8 / 7.2, y: south }.dot(space.unit(side))
   hold(tab, key_toward(side), if lead > 0.0 { 700ms } else { 800ms })

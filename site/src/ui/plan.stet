@@ -3,7 +3,7 @@ import ../acoustics/transmission { Band }
 import ../house/grid
 import ../house/space
 import ../music/player { Player }
-import ./blueprint
+import ./blueprint { Sheet }
 import ./night
 
 // The plan shows the routes from one player, but never from one who hasn't been found.
@@ -13,17 +13,17 @@ live traced: Player? = if night.followed is some(player) and night.notes.found.h
   night.last_found
 }
 
-pub view Plan() {
+pub view Plan(sheet: Sheet) {
   <svg
     class="plan"
-    viewBox="0 0 {blueprint.width} {blueprint.height}"
+    viewBox="0 0 {sheet.width} {sheet.height}"
     role="img"
     aria-label="A plan of the four floors"
   >
-    <Floors/>
-    if @traced is some(player) { <Routes player={player}/> }
-    for pin in blueprint.pins(night.house, night.notes.found) { <Pin pin={pin}/> }
-    <You/>
+    <Floors sheet={sheet}/>
+    if @traced is some(player) { <Routes sheet={sheet} player={player}/> }
+    for pin in sheet.pins(night.house, night.notes.found) { <Pin pin={pin}/> }
+    <You sheet={sheet}/>
   </svg>
   <div class="legend">
     if @traced is some(player) {
@@ -42,30 +42,30 @@ pub view Plan() {
   </div>
 }
 
-view Routes(player: Player) {
+view Routes(sheet: Sheet, player: Player) {
   <g stroke={player.color}>
     for arrival in night.arrivals_of(player) key arrival.band {
-      <path class="route {arrival.band.name}" d={blueprint.route(night.house, arrival.cells)}/>
+      <path class="route {arrival.band.name}" d={sheet.route(night.house, arrival.cells)}/>
     }
   </g>
 }
 
-view Floors() {
+view Floors(sheet: Sheet) {
   for floor in 0..grid.floor_count {
-    corner = blueprint.mark(space.Point { x: -2.6, y: 5.0 }, floor)
-    <path class="slab" class.current={floor == night.floor} d={blueprint.slab(floor)}/>
+    corner = sheet.mark(space.Point { x: -2.6, y: 5.0 }, floor)
+    <path class="slab" class.current={floor == night.floor} d={sheet.slab(floor)}/>
     <text class="floor" class.current={floor == night.floor} x={corner.x} y={corner.y}>
       "{floor + 1}"
     </text>
   }
-  <path class="halls" d={blueprint.halls(night.house)}/>
-  <path class="explored" d={blueprint.explored(night.house, night.notes.visited)}/>
-  <path class="walls" d={blueprint.walls(night.house) + blueprint.treads(night.house)}/>
+  <path class="halls" d={sheet.halls(night.house)}/>
+  <path class="explored" d={sheet.explored(night.house, night.notes.visited)}/>
+  <path class="walls" d={sheet.walls(night.house) + sheet.treads(night.house)}/>
   for door in 0..night.house.doors.size {
     <path
       class="doorway"
       class.open={night.open_doors.has(door)}
-      d={blueprint.door(night.house, door)}
+      d={sheet.door(night.house, door)}
     />
   }
 }
@@ -78,11 +78,11 @@ view Pin(pin: blueprint.Pin) {
   </g>
 }
 
-view You() {
+view You(sheet: Sheet) {
   feet = night.listener.feet
-  at = blueprint.mark(feet, night.floor)
+  at = sheet.mark(feet, night.floor)
   beam = [-0.6, 0.0, 0.6].map(angle => {
-    blueprint.mark(feet + space.ahead(night.listener.heading + angle) * 3.0, night.floor).text()
+    sheet.mark(feet + space.ahead(night.listener.heading + angle) * 3.0, night.floor).text()
   })
 
   <path class="beam" d="M{at.text()}L{beam.join("L")}Z"/>
