@@ -22,6 +22,11 @@ Listening for a player turns them up and the others down, and shows how their so
 you. **Ears only** hides those hints. The plan marks each player you've found, and draws the routes
 that one of them is heard by.
 
+In a window under 1200 pixels wide or 720 high, **Show the plan** fills the window with it, and a tap
+anywhere or Escape puts it away. The band and the clock go on meanwhile. If the window is wide, floors
+2 and 1 are to the right of 4 and 3. Names are in type of at least 11 pixels from 667 by 375, or 360 by
+700, upward. A smaller window still gets the whole plan, in smaller type.
+
 The hints name the most telling thing on a route: a floor or a ceiling, or else a wall, stairs or a
 door. If a route goes both down and up, they name the last floor or flight that it crosses.
 
@@ -139,7 +144,7 @@ sound that the browser has paused. Nobody has yet judged the sound by listening.
 | scene/ | The first-person picture, on a 2D canvas |
 | ui/ | The page's state and views |
 
-The page uses Stet's look and icons. It leaves out these parts:
+The page uses Stet's look, icons and dialog. It leaves out these parts:
 
 - widgets/shortcuts, since walking needs keys that are held, and found by their place on the
   keyboard. The other six keys go through the same handler.

@@ -48,6 +48,15 @@ input[type="range"] { width: 6rem }
 
 .outdoors > svg { position: absolute; inset: 0; width: 100%; height: 100% }
 
+:root:has(:modal) { overflow: hidden }
+
+.show-plan { min-height: 2.75rem; margin-top: 0.25rem }
+
+/* In a window this large, the plan can be read where it is. */
+@media (min-width: 75rem) and (min-height: 45rem) {
+  .show-plan { display: none }
+}
+
 /* On a phone that's held upright, the plan goes under the picture. */
 @media (max-width: 44rem) and (orientation: portrait) {
   main { grid-template: "stage" 64dvh "band" auto "plan" 1fr / minmax(0, 1fr); height: auto; min-height: 100dvh }

@@ -111,4 +111,5 @@ await withTab(process.env.SITE, async ({ send, run, address }) => {
   await expectToResume(["h1", "[type=range]", ".ending button:last-child", ".encore", ".ending .primary"])
   await expectSoon("the next house's band, and not the last one's", "decibels()[0] < -150 && decibels()[1] > -50")
   await expectToResume([".stage", ".pad button", ".lineup button", ".plan", "[type=range]", "[type=checkbox]"])
+  await expectToResume([".show-plan", "dialog button"])
 })

@@ -4,7 +4,7 @@ import ./ui/band
 import ./ui/controls
 import ./ui/lineup { Lineup }
 import ./ui/night
-import ./ui/plan { Plan }
+import ./ui/plan { LargePlan, Plan }
 import ./ui/roof { Roof }
 import ./ui/stage { Stage }
 import ./ui/street { Street }
@@ -52,14 +52,21 @@ view Page() {
 }
 
 view Indoors() {
+  var is_plan_large = false
+
   <Stage/>
   <Lineup/>
   <aside>
     <header>
       <h1>"{night.house.number} Cadence Street"</h1>
       <p role="status">"{night.notes.found.size} of 5 found"</p>
+      <button class="show-plan" on.click={@is_plan_large = true}>"Show the plan"</button>
     </header>
-    <Plan sheet={:tall}/>
+    if @is_plan_large {
+      <LargePlan on.close={@is_plan_large = false}/>
+    } else {
+      <Plan sheet={:tall}/>
+    }
     if band.is_unavailable { <p role="alert">"This browser wouldn't start the sound."</p> }
     <footer>
       // After a click, the arrows go on walking.

@@ -1,5 +1,29 @@
 .plan { display: block; flex: 1; width: 100%; min-height: 0 }
 
+/* It has no margin at the sides, since the wide sheet needs all of a 667-pixel phone. */
+.large-plan {
+  display: grid;
+  grid-template: minmax(0, 1fr) auto / minmax(0, 1fr) auto;
+  gap: 0;
+  align-items: center;
+  inset: 0;
+  width: 100%;
+  max-width: none;
+  height: 100dvh;
+  max-height: none;
+  margin: 0;
+  padding: 0;
+  border: 0;
+  border-radius: 0;
+  background: var(--panel);
+  animation: none;
+  transition: none;
+}
+
+.large-plan .plan { grid-column: 1 / -1; height: 100%; margin: 0 }
+.large-plan .legend { margin: 0 0 0 1rem }
+.large-plan button { min-height: 44px; margin: 4px 8px 8px }
+
 .slab { fill: #141726; stroke: #242842 }
 .slab.current { fill: #1a1f35; stroke: #4a5280 }
 .floor { fill: #6c7194; font: italic 24px var(--font-heading); text-anchor: middle }

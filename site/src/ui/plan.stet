@@ -1,9 +1,12 @@
 // The plan of the building, which marks the listener and each player they've found.
+import widgets/dialog
 import ../acoustics/transmission { Band }
 import ../house/grid
 import ../house/space
 import ../music/player { Player }
+import ./band
 import ./blueprint { Sheet }
+import ./controls
 import ./night
 
 // The plan shows the routes from one player, but never from one who hasn't been found.
@@ -11,6 +14,41 @@ live traced: Player? = if night.followed is some(player) and night.notes.found.h
   player
 } else {
   night.last_found
+}
+
+// The legend and the button take about this many pixels from the plan's height.
+const bar_height = 60
+
+fn sheet_for_window() -> Sheet {
+  (width, height) = Window.size()
+  Sheet.all.max_by(sheet => min(F64(width) / sheet.width, F64(height - bar_height) / sheet.height))
+    else panic("there are two sheets")
+}
+
+// The plan over the whole window, for one that's too small to read it beside the picture.
+pub view LargePlan(on.close) {
+  var sheet = sheet_for_window()
+
+  task follow_the_window {
+    loop {
+      await Window.wait_for(["resize"])
+      @sheet = sheet_for_window()
+    }
+  }
+
+  <dialog.Dialog
+    class="large-plan"
+    aria-label="The plan"
+    on.close={on.close()}
+    on.click={on.close()}
+    // A dialog keeps its keys and clicks from the page, which would otherwise see to these.
+    on.keydown={band.wake()}
+    on.keyup={controls.key_up(event)}
+    on.pointerup={band.wake()}
+  >
+    <Plan sheet={@sheet}/>
+    <button on.click={on.close()}>"Close"</button>
+  </dialog.Dialog>
 }
 
 pub view Plan(sheet: Sheet) {
@@ -28,12 +66,12 @@ pub view Plan(sheet: Sheet) {
   <div class="legend">
     if @traced is some(player) {
       <span>"From {player.person} to you:"</span>
-      for band in Band.all {
+      for pitch in Band.all {
         <span>
           <svg viewBox="0 0 22 8" width="22" stroke={player.color} aria-hidden="true">
-            <path class="route {band.name}" d="M3 4h16"/>
+            <path class="route {pitch.name}" d="M3 4h16"/>
           </svg>
-          {band.label}
+          {pitch.label}
         </span>
       }
     } else {

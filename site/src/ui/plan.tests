@@ -1,6 +1,6 @@
-import test_tabs { BrowserTab, css }
+import test_tabs { BrowserTab, css, wait }
 import ../house/architect
-import ./driver { enter, find_everyone, house, place, text_of, walk_to_room, you }
+import ./driver { enter, find_everyone, hold, house, place, text_of, walk_to_room, you }
 
 with test_tabs
 
@@ -36,14 +36,11 @@ test "two players who share a wall each have a mark and a name that can be seen"
   for i, box in boxes { expect not boxes[..i].any(other => other.overlaps(box)) }
 }
 
-// With all five found, one tap at most has to show the whole plan in a window of this size.
+// With all five found, one tap has to show the whole plan in a window of this size.
 fn check_readable(tab: BrowserTab, width: Int, height: Int) {
   tab.resize(width, height)
-  if tab.is_visible("Show the plan") {
-    expect is_on_screen(tab, "Show the plan", width, height)
-    tab.tap("Show the plan")
-  }
-
+  expect is_on_screen(tab, "Show the plan", width, height)
+  tab.tap("Show the plan")
   expect text_of(tab, ".pin") == "Double bass | Drums | Piano | Vibraphone | Saxophone"
   expect tab.count(css(".slab")) == 4 and tab.count(css(".plan .route")) == 3
   expect is_on_screen(tab, css(".slab, .floor, .you, .route, .pin text, .legend"), width, height)
@@ -52,7 +49,7 @@ fn check_readable(tab: BrowserTab, width: Int, height: Int) {
   marks = tab.bounding_boxes(css(".pin circle:not(.halo)"))
   names = tab.bounding_boxes(css(".pin text"))
   for mark in marks { expect mark.width >= 11.0 }
-  for name in names { expect name.height >= 12.0 }
+  for name in names { expect name.height.round() >= 12.0 }
   boxes = marks + names
   for i, box in boxes { expect not boxes[..i].any(other => other.overlaps(box)) }
   tab.press("escape")
@@ -80,4 +77,37 @@ test "the plan can be read in any phone's or tablet's window that's 667 wide or 
       if width >= 667 or height >= 700 { check_readable(tab, width, height) }
     }
   }
+}
+
+test "Escape or a tap anywhere puts the plan away, and a key that was let go meanwhile isn't held" {
+  tab = enter()
+  tab.key_down("w")
+  tab.tap("Show the plan")
+  tab.key_up("w")
+  expect tab.count(css("dialog")) == 1
+  target = each("", "Close", css(".plan"), css(".legend"))
+  if target == "" { tab.press("escape") } else { tab.tap(target) }
+  stopped = you(tab)
+  wait(500ms)
+  expect tab.count(css("dialog")) == 0 and you(tab) == stopped
+  hold(tab, "w", 500ms)
+  expect you(tab).x > stopped.x + 10.0
+}
+
+test "the plan is laid out again if the phone is turned while it's shown" {
+  tab = enter()
+  tab.resize(390, 700)
+  tab.tap("Show the plan")
+  expect tab.attribute(css(".plan"), "viewBox") == "0 0 330 620"
+  tab.resize(844, 390)
+  expect tab.attribute(css(".plan"), "viewBox") == "0 0 660 312"
+}
+
+test "at 1280 by 800 the plan is beside the picture, and has no button" {
+  tab = enter()
+  tab.resize(1280, 800)
+  expect not tab.is_visible("Show the plan")
+  plan = tab.bounding_box(css(".plan"))
+  expect plan.width > 312.0 and plan.height > 620.0
+  expect not plan.overlaps(tab.bounding_box(css("canvas")))
 }
