@@ -6,6 +6,7 @@ import ./ui/lineup { Lineup }
 import ./ui/night
 import ./ui/plan { LargePlan, Plan }
 import ./ui/roof { Roof }
+import ./ui/settings
 import ./ui/stage { Stage }
 import ./ui/street { Street }
 import ./ui/volume { Volume }
@@ -75,8 +76,8 @@ view Indoors() {
         <input
           type="checkbox"
           role="switch"
-          checked={night.is_ears_only}
-          on.change={night.set_ears_only(checked)}
+          checked={settings.is_ears_only}
+          on.change={settings.set_ears_only(checked)}
         />
         "Ears only"
       </label>

@@ -6,12 +6,12 @@ import ../music/arranger
 import ../music/conductor { SampleRate }
 import ../play/mixer
 import ./night
+import ./settings
 
 // A browser allows sound only after a click or a key press, so this is made then.
 var audio: AudioContext? = none
 var seconds = 0.0
 
-pub var volume = 85
 pub var is_unavailable = false
 
 live music = arranger.arrange(night.house.number)
@@ -28,8 +28,6 @@ task keep_time {
     last_frame = now
   }
 }
-
-pub fn set_volume(percent: Int) { @volume = percent }
 
 // Starts the sound, or resumes it if the browser has paused it, as for a phone call.
 pub action wake() {
@@ -72,7 +70,8 @@ fn play(context: AudioContext) {
   // This is by the sound's own clock, so a swell waits for as long as the browser pauses the sound.
   var came_up_at: F64? = none
   loop {
-    amplifier.gain.set_target_at_time((F64(@volume) / 100.0).powi(2), context.current_time, 0.05)
+    gain = (F64(settings.volume) / 100.0).powi(2)
+    amplifier.gain.set_target_at_time(gain, context.current_time, 0.05)
     came_up_at = if night.phase == :roof { came_up_at else context.current_time } else { none }
     mix = current_mix(came_up_at.map(then => context.current_time - then))
     effects = night.take_effects()

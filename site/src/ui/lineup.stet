@@ -2,6 +2,7 @@
 import ../music/player { Player }
 import ../scene/figures
 import ./night
+import ./settings
 
 // A meter is empty at this loss, in tenths of a decibel.
 const faintest = 600
@@ -31,7 +32,7 @@ view Card(player: Player) {
         "Not found"
       }
     </small>
-    if not night.is_ears_only { <Meters player={player}/> }
+    if not settings.is_ears_only { <Meters player={player}/> }
   </button>
 }
 

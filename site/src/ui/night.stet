@@ -8,6 +8,7 @@ import ../house/building { Building, HouseNumber, house_count }
 import ../music/player { Player }
 import ../play/notebook { Notebook }
 import ../play/walker { Intent, Walker }
+import ./settings
 
 const swing_seconds = 0.45
 const stride_meters = 1.1
@@ -27,7 +28,6 @@ pub var doors_tried = Set<Size>()
 // The player whom the listener is listening for, and the one whom they found last.
 pub var followed: Player? = none
 pub var last_found: Player? = none
-pub var is_ears_only = false
 
 // How far each door has swung, from 0 to 1.
 pub var swings = List.filled(@house.doors.size, 0.0)
@@ -43,7 +43,7 @@ pub live arrivals = hearing.listen(@house, @fabric, @open_doors, @cell)
 pub live door_in_reach = @listener.door_in_reach(@house)
 
 // The player whose sound is shown as well as heard.
-pub live hinted: Player? = if @is_ears_only { none } else { @followed }
+pub live hinted: Player? = if settings.is_ears_only { none } else { @followed }
 
 // A link can name a house, so that two people can search the same one.
 fn first_number() -> HouseNumber {
@@ -110,8 +110,6 @@ pub fn arrivals_of(player: Player) -> List<Arrival> {
 pub fn follow(player: Player) {
   @followed = if @followed == player { none } else { player }
 }
-
-pub fn set_ears_only(is_on: Bool) { @is_ears_only = is_on }
 
 fn count_footsteps(meters: F64) {
   @meters_since_footstep += meters

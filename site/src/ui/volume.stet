@@ -1,5 +1,6 @@
 // The Volume slider, which is on each screen that has sound.
 import ./band
+import ./settings
 
 pub view Volume(...input) {
   <label>
@@ -9,8 +10,8 @@ pub view Volume(...input) {
       min="0"
       max="100"
       step="5"
-      value={band.volume}
-      on.input={band.set_volume(value)}
+      value={settings.volume}
+      on.input={settings.set_volume(value)}
       // The arrows work the slider for someone who tabs to it, so the page doesn't hear them.
       on.keydown={
         band.wake()
