@@ -18,6 +18,10 @@ pub fn Notebook.visit(edit self, building: Building, cell: Size) {
       == ((old @found).has(player) or building.share_room(cell, building.seat(player)))
   }
 
+  claim every other: Size {
+    @visited.has(other) == ((old @visited).has(other) or other == cell)
+  }
+
   @visited.add(cell)
   for checked, player in Player.all {
     invariant every other: Player {
@@ -28,4 +32,17 @@ pub fn Notebook.visit(edit self, building: Building, cell: Size) {
 
     if building.share_room(cell, building.seat(player)) { @found.add(player) }
   }
+}
+
+// The notebook of someone who has been to these cells, in this order.
+pub fn Notebook.retrace(building: Building, cells: [Size]) -> Notebook {
+  claim every cell: Size { result.visited.has(cell) == cells.has(cell) }
+  claim every player: Player {
+    result.found.has(player)
+      == any cell in cells { building.share_room(cell, building.seat(player)) }
+  }
+
+  var notes = Notebook()
+  for cell in cells { notes.visit(building, cell) }
+  notes
 }

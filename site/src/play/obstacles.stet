@@ -28,7 +28,7 @@ pub fn clear_of(building: Building, open_doors: Set<Size>, cell: Size, goal: Poi
   cells = building.layout.surroundings(cell, open_doors)
   nearby = cells.flat_map(it => obstacles_in(building, open_doors, it))
   for obstacle in nearby { point = obstacle.push(point) }
-  if nearby.any(obstacle => (obstacle.push(point) - point).length() > rounding) { return none }
+  if nearby.any(obstacle => obstacle.overlap(point) > rounding) { return none }
   point
 }
 
@@ -69,7 +69,7 @@ fn around(furnishing: Furnishing, middle: Point) -> Obstacle {
   Obstacle { from: back - half, to: back + half, margin: piece.depth + body_radius }
 }
 
-fn Obstacle.push(self, point: Point) -> Point {
+fn Obstacle.nearest(self, point: Point) -> Point {
   span = @to - @from
   share = if span == Point {} {
     0.0
@@ -77,7 +77,13 @@ fn Obstacle.push(self, point: Point) -> Point {
     ((point - @from).dot(span) / span.dot(span)).clamp(0.0, 1.0)
   }
 
-  nearest = @from + span * share
+  @from + span * share
+}
+
+fn Obstacle.overlap(self, point: Point) -> F64 { @margin - (point - @nearest(point)).length() }
+
+fn Obstacle.push(self, point: Point) -> Point {
+  nearest = @nearest(point)
   distance = (point - nearest).length()
   if distance >= @margin or distance == 0.0 { return point }
   nearest + (point - nearest) * (@margin / distance)

@@ -6,6 +6,7 @@ import ../acoustics/transmission { Fabric }
 import ../house/architect
 import ../house/building { Building, HouseNumber }
 import ../music/player { Player }
+import ./bookmark { Bookmark, Stance }
 import ./notebook { Notebook }
 import ./walker { Intent, Walker }
 
@@ -85,4 +86,31 @@ test "the highs lead out of a back room with its doors shut, and not into its wa
   var search = Search(number)
   search.walker = Walker { cell, feet: search.house.center(cell), heading: 0.0 }
   expect search.finds_by_ear(player)
+}
+
+test "from any spot that a stored night may carry on at, the highs lead to all five" (
+  number: HouseNumber,
+  place: u16,
+  east: i8,
+  south: i8,
+  seed: u16,
+) {
+  set_time_limit(2m)
+  var search = Search(number)
+  cell = place % search.house.layout.cells.size
+  middle = search.house.center(cell)
+  (x, y) = (middle.x + F64(east) / 80.0, middle.y + F64(south) / 80.0)
+  kept = Bookmark {
+    house: number,
+    stance: Stance { cell, x, y, heading: 0.0 },
+    open_doors: survey.some_doors(search.house, seed),
+    visited: [],
+    seconds_searching: 0.0,
+    doors_tried: Set(),
+  }
+
+  if not kept.fits(search.house) { return }
+  search.walker = kept.stance.walker(search.house)
+  search.open_doors = kept.open_doors
+  for player in Player.all { expect search.finds_by_ear(player) }
 }
