@@ -50,6 +50,9 @@ result. A reload may lose a second of walking and time, but never a player found
 - Volume and Ears only are remembered, for all houses alike.
 - If what's stored can't be read, or names a place or a door that the house doesn't have, the street
   offers a fresh night. If the browser won't store anything, the page plays on without saying so.
+- Who you were listening for isn't kept, so a night carries on with everyone heard.
+- If several tabs are indoors, only the one that went in last is saved. The others play on, and
+  can't overwrite it. Going back inside from the roof counts as going in.
 
 ## The rules, and how they're checked
 

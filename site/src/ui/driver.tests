@@ -23,6 +23,12 @@ pub fn enter(building: Building = house) -> BrowserTab {
   tab
 }
 
+pub fn reload_and(tab: BrowserTab, choice: Str) {
+  tab.reload()
+  tab.click(choice)
+  wait(200ms)
+}
+
 pub fn hold(tab: BrowserTab, key: Str, time: Duration) {
   tab.key_down(key)
   wait(time)

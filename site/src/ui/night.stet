@@ -6,8 +6,10 @@ import ../audio/timbres { Effect }
 import ../house/architect
 import ../house/building { Building, HouseNumber, house_count }
 import ../music/player { Player }
+import ../play/bookmark { Bookmark, Stance }
 import ../play/notebook { Notebook }
 import ../play/walker { Intent, Walker }
+import ./memory
 import ./settings
 
 const swing_seconds = 0.45
@@ -45,13 +47,20 @@ pub live door_in_reach = @listener.door_in_reach(@house)
 // The player whose sound is shown as well as heard.
 pub live hinted: Player? = if settings.is_ears_only { none } else { @followed }
 
+// The night that can be carried on in this house.
+pub live remembered: Bookmark? = if memory.bookmark is some(it) and it.fits(@house) {
+  it
+} else {
+  none
+}
+
 // A link can name a house, so that two people can search the same one.
 fn first_number() -> HouseNumber {
   linked = router.query("house")?.to_int()
   if linked is some(number) and HouseNumber.of(number) is some(valid) {
     valid
   } else {
-    1 + Random.below(house_count)
+    memory.bookmark?.house else (1 + Random.below(house_count))
   }
 }
 
@@ -60,6 +69,43 @@ fn update_link() { router.replace("?house={@house.number}") }
 pub fn go_in() {
   @phase = :indoors
   update_link()
+  memory.replace_with(so_far())
+}
+
+pub fn carry_on() {
+  memory.catch_up()
+  kept = @remembered else return
+  @listener = kept.stance.walker(@house)
+  @notes = Notebook.retrace(@house, kept.visited)
+  @open_doors = kept.open_doors
+  for door in @open_doors { @swings[door] = 1.0 }
+  @seconds_searching = kept.seconds_searching
+  @doors_tried = kept.doors_tried
+  @last_found = @notes.found.keys().last()
+  go_in()
+}
+
+fn so_far() -> Bookmark {
+  Bookmark {
+    house: @house.number,
+    stance: Stance.of(@listener),
+    open_doors: @open_doors,
+    visited: @notes.visited.keys(),
+    seconds_searching: @seconds_searching,
+    doors_tried: @doors_tried,
+  }
+}
+
+fn save() { memory.update(so_far()) }
+
+// This is for walking and time. A door or a discovery is saved as it happens.
+task keep_saving {
+  run while @phase != :street
+
+  loop {
+    await sleep(500ms)
+    save()
+  }
 }
 
 pub fn go_to_the_roof() { @phase = :roof }
@@ -89,6 +135,7 @@ pub fn advance(intent: Intent, seconds: F64) {
 fn explore() {
   missing = Player.all.filter(player => not @notes.found.has(player))
   @notes.visit(@house, @cell)
+  save()
   newcomer = missing.first_where(player => @notes.found.has(player)) else return
   @last_found = newcomer
   if @followed == newcomer { @followed = none }
@@ -137,6 +184,8 @@ pub fn use_door() {
     @effects.add(:door_opening)
     if not @notes.is_complete() { @doors_tried.add(door) }
   }
+
+  save()
 }
 
 pub fn take_effects() -> Set<Effect> { replace(edit @effects, Set()) }

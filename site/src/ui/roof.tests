@@ -49,3 +49,24 @@ test "the roof has the same Volume as indoors" {
   tab.click("Go back inside")
   expect tab.value("Volume") == "0"
 }
+
+test "a finished night carries on indoors, and its result is the same word for word" {
+  set_time_limit(10m)
+  tab = enter()
+  find_everyone(tab)
+  tab.click(encore)
+  summary = text_of(tab, ".ending p")
+  tab.reload()
+  wait(1m)
+  expect tab.has_text(css(".so-far"), "5 of 5 found")
+  tab.click("Carry on")
+  wait(2s)
+  expect place(tab) == "Apartment 1D, parlor" and tab.is_visible("From Dot to you:")
+  tab.click(encore)
+  expect text_of(tab, ".ending p") == summary
+
+  // The next house's night takes its place.
+  tab.click("Try another house")
+  tab.reload()
+  expect tab.has_text(css(".so-far"), "0 of 5 found") and tab.address() != "/?house=12"
+}

@@ -12,11 +12,12 @@
 
 h1 { margin: 0; font-size: clamp(2.5rem, min(6.5vw, 12vh), 5.5rem); font-weight: 400; line-height: 0.95 }
 p { margin: 0 }
-.primary { min-height: 3rem; margin-top: 0.5rem; padding-inline: 1.4rem; border-radius: 2rem; font-size: 1rem }
+.primary, .row button { min-height: 3rem; margin-top: 0.5rem; padding-inline: 1.4rem; border-radius: 2rem; font-size: 1rem }
 text { fill: #37242c; font: 700 24px var(--font-heading); text-anchor: middle }
 
 .when { color: #f0b95a; font: italic 1.25rem var(--font-heading) }
 .tip { color: #b9bdd6 }
+.so-far { display: flex; align-items: center; gap: 0.6rem }
 .wave { fill: none; opacity: 0 }
 
 @media (prefers-reduced-motion: no-preference) {
@@ -31,4 +32,9 @@ text { fill: #37242c; font: 700 24px var(--font-heading); text-anchor: middle }
 @media (max-aspect-ratio: 5 / 4) {
   .outdoors svg { position: static; order: 1; align-self: end; height: 48dvh }
   .welcome { max-width: 30rem; margin-bottom: 0; font-size: 1rem }
+}
+
+/* On a phone that's held sideways, someone who has been here before needs the room for the buttons. */
+@media (max-height: 30rem) {
+  .welcome:has(.so-far) :is(.about, .tip) { display: none }
 }

@@ -1,9 +1,20 @@
 // The first screen, which looks up at the house from the street.
 import icons { Icon }
 import ../music/player { Player }
+import ../play/notebook { Notebook }
 import ./band
 import ./night
 import ./skyline { Skyline }
+
+fn go_in() {
+  band.wake()
+  night.go_in()
+}
+
+fn carry_on() {
+  band.wake()
+  night.carry_on()
+}
 
 pub view Street() {
   <section class="outdoors">
@@ -14,22 +25,26 @@ pub view Street() {
     <div class="welcome">
       <p class="when">"2 a.m., {night.house.number} Cadence Street"</p>
       <h1>"The Band Downstairs"</h1>
-      <p>
+      <p class="about">
         "Five musicians are playing one tune, in five different rooms. Walk the dark halls and find them by ear."
       </p>
       <p class="tip">
         "Low notes come straight through the floors. High notes have to take the stairs, as you do, so follow those."
       </p>
-      <button
-        class="primary"
-        autofocus
-        on.click={
-          band.wake()
-          night.go_in()
-        }
-      >
-        <Icon name={icons.headphones}/>"Put on headphones and go in"
-      </button>
+      if night.remembered is some(kept) {
+        found = Notebook.retrace(night.house, kept.visited).found.size
+        <p class="so-far">
+          <Icon name={icons.headphones}/>"{found} of 5 found. Put on headphones to go back in."
+        </p>
+        <div class="row">
+          <button class="primary" autofocus on.click={carry_on()}>"Carry on"</button>
+          <button on.click={go_in()}>"Start again"</button>
+        </div>
+      } else {
+        <button class="primary" autofocus on.click={go_in()}>
+          <Icon name={icons.headphones}/>"Put on headphones and go in"
+        </button>
+      }
       <button class="link" on.click={night.choose_another_house()}>"Try another house"</button>
     </div>
   </section>

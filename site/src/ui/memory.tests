@@ -1,0 +1,195 @@
+import test_tabs { BrowserTab, becomes_true, css, open_blank_tab, open_tab, wait }
+import ./driver { enter, hold, house, place, reload_and, text_of, walk_to_room, you }
+
+with test_tabs
+
+const fresh = "Put on headphones and go in"
+
+fn with_mina_found() -> BrowserTab {
+  tab = enter()
+  _ = walk_to_room(tab, 0, house.seat(:drums))
+  tab
+}
+
+fn ways_in(tab: BrowserTab) -> Text { text_of(tab, ".welcome button:not(.link)") }
+
+fn kept(tab: BrowserTab) -> Bookmark {
+  json.decode<Memory>(tab.stored(:local, "night") else panic("nothing is stored")).bookmark
+}
+
+// What the plan and the cards show, and the readout for each player.
+fn all_that_shows(tab: BrowserTab) -> List<Text?> {
+  var shown: List<Text?> = [text_of(tab, ".place, .pin, .legend, .lineup small, aside p")]
+  for path in [".beam", ".explored", ".doorway.open", ".plan .low", ".plan .high"] {
+    shown.push(tab.attribute(css(path), "d"))
+  }
+
+  for number in 1..=5 {
+    tab.press("{number}")
+    shown.push(text_of(tab, ".readout li"))
+    for row in 1..=3 {
+      shown.push(tab.attribute(css("li:nth-child({row}) .arrow"), "style"))
+    }
+  }
+
+  shown
+}
+
+fn expect_fresh_night(tab: BrowserTab) {
+  expect place(tab) == "Floor 4, hall" and you(tab).text() == "110.0 52.0"
+  expect tab.is_visible("0 of 5 found") and tab.count(css(".doorway.open, .pin")) == 0
+}
+
+test "after a reload, carrying on gives the same night, and starting again replaces it" {
+  set_time_limit(5m)
+  tab = with_mina_found()
+  hold(tab, "right", 300ms)
+  wait(2s)
+  before = all_that_shows(tab)
+  tab.reload()
+  expect text_of(tab, ".so-far") == "1 of 5 found. Put on headphones to go back in."
+  expect ways_in(tab) == "Carry on | Start again"
+  tab.click("Carry on")
+  wait(200ms)
+  expect place(tab).starts_with("Apartment 4A") and text_of(tab, ".pin") == "Drums"
+  expect all_that_shows(tab) == before and text_of(tab, ".greeting p") == ""
+
+  reload_and(tab, "Start again")
+  expect_fresh_night(tab)
+  reload_and(tab, "Carry on")
+  expect_fresh_night(tab)
+}
+
+test "a player who's found or a door that's worked is kept at once" {
+  set_time_limit(5m)
+  tab = enter()
+  hold(tab, "w", 1500ms)
+  hold(tab, "d", 200ms)
+  for open in [1, 0, 1] {
+    tab.press("e")
+    reload_and(tab, "Carry on")
+    expect tab.count(css(".doorway.open")) == open and kept(tab).doors_tried.size == 1
+  }
+
+  tab.key_down("d")
+  expect becomes_true(2s, () => tab.is_visible("1 of 5 found"))
+  tab.reload()
+  expect tab.has_text(css(".so-far"), "1 of 5 found")
+}
+
+test "what's kept is never a second behind, and no time passes on the street or while it's closed" {
+  set_time_limit(5m)
+  tab = enter()
+  tab.key_down("right")
+  for tenths in 1..=30 {
+    wait(100ms)
+    expect F64(tenths) / 10.0 - 0.8 < kept(tab).seconds_searching < F64(tenths) / 10.0 + 0.3
+  }
+
+  before = kept(tab)
+  tab.close()
+  wait(1h)
+  later = open_tab("/")
+  wait(1m)
+  later.click("Carry on")
+  expect kept(later) == before
+  wait(600ms)
+  expect 0.0 < kept(later).seconds_searching - before.seconds_searching < 0.6
+}
+
+test "looking at another house forgets nothing, and going into it replaces the night" {
+  set_time_limit(5m)
+  tab = with_mina_found()
+  tab.visit("/?house=9")
+  expect ways_in(tab) == fresh
+  tab.click("Try another house")
+  wait(2s)
+  for address in ["/", "/?house=1000", "/?house=attic", "/?house=12"] {
+    tab.visit(address)
+    expect text_of(tab, ".when") == "2 a.m., 12 Cadence Street"
+    expect tab.has_text(css(".so-far"), "1 of 5 found") and tab.is_visible("Carry on")
+  }
+
+  tab.click("Try another house")
+  expect ways_in(tab) == fresh
+  tab.visit("/?house=9")
+  tab.click(fresh)
+  tab.visit("/?house=12")
+  expect ways_in(tab) == fresh
+}
+
+const written_by_hand = `{"went_in":"2999-01-01T00:00:00Z","bookmark":{"house":12,"stance":{"cell":0,"x":5,"y":5,"heading":0},"open_doors":[1],"visited":[0],"seconds_searching":7,"doors_tried":[2]}}`
+
+test "nonsense, or a place or a door that the house doesn't have, gets a fresh night" {
+  set_time_limit(5m)
+  tab = open_tab("/?house=12")
+  tab.set_frame_rate(10)
+  damages = [
+    (written_by_hand, "nonsense"),
+    (written_by_hand, "null"),
+    (`"x":5`, `"x":-50`),
+    (`"cell":0`, `"cell":5000`),
+    ("[0]", "[5000]"),
+    ("[1]", "[5000]"),
+    ("[2]", "[5000]"),
+  ]
+
+  for (part, damage) in damages {
+    tab.visit("/?house=12")
+    tab.store(:local, "night", written_by_hand)
+    expect ways_in(tab) == "Carry on | Start again"
+    tab.store(:local, "night", written_by_hand.replace(part, damage))
+    tab.reload()
+    expect ways_in(tab) == fresh
+    tab.click(fresh)
+    wait(200ms)
+    expect_fresh_night(tab)
+    expect kept(tab).visited == [0] and kept(tab).open_doors.is_empty()
+  }
+}
+
+test "if the browser won't store anything, the night is played without a word, and then lost" {
+  set_time_limit(5m)
+  open_blank_tab().set_storage_full(true)
+  tab = with_mina_found()
+  wait(1s)
+  expect tab.is_visible("1 of 5 found") and not tab.screen().contains("save")
+  reload_and(tab, fresh)
+  expect_fresh_night(tab)
+}
+
+test "while two tabs both walk, the night that's kept is the one that was gone into last" {
+  set_time_limit(5m)
+  first = enter()
+  (number, way_in) = each((9, fresh), (12, "Carry on"), (12, "Start again"))
+  second = open_tab("/?house={number}")
+  second.set_frame_rate(10)
+  second.click(way_in)
+  first.key_down("w")
+  second.key_down("left")
+  for _ in 0..15 {
+    wait(100ms)
+    expect kept(first).house == number and kept(first).stance.cell == 0
+  }
+
+  first.press("e")
+  expect first.count(css(".doorway.open")) == 1 and kept(first).open_doors.is_empty()
+  expect kept(first).seconds_searching > 0.5
+}
+
+test "a tab that slept on the street carries on from the newest night" {
+  tab = open_tab("/?house=12")
+  tab.store(:local, "night", written_by_hand)
+  tab.store(:local, "night", written_by_hand.replace("[1]", "[1,2]"), is_heard: false)
+  tab.click("Carry on")
+  expect tab.count(css(".doorway.open")) == 2
+}
+
+test "on a phone, both ways back in are on the screen" {
+  tab = open_tab("/?house=12")
+  tab.store(:local, "night", written_by_hand)
+  for (width, height) in [(667, 375), (844, 390), (390, 700)] {
+    tab.resize(width, height)
+    expect tab.bounding_boxes(css(".row button")).all(box => box.y + box.height <= F64(height))
+  }
+}
