@@ -22,10 +22,10 @@ Listening for a player turns them up and the others down, and shows how their so
 you. **Ears only** hides those hints. The plan marks each player you've found, and draws the routes
 that one of them is heard by.
 
-In a window under 1200 pixels wide or 720 high, **Show the plan** fills the window with it, and a tap
-anywhere or Escape puts it away. The band and the clock go on meanwhile. If the window is wide, floors
-2 and 1 are to the right of 4 and 3. Names are in type of at least 11 pixels from 667 by 375, or 360 by
-700, upward. A smaller window still gets the whole plan, in smaller type.
+In a window under 1200 pixels wide or 720 high, **Show the plan** fills the window with it, and a
+tap anywhere or Escape puts it away. The band and the clock go on meanwhile. If the window is wide,
+floors 2 and 1 are to the right of 4 and 3. Names there are in type of at least 11 pixels from 667
+by 375, or 360 by 700, upward. A smaller window still gets the whole plan, in smaller type.
 
 The hints name the most telling thing on a route: a floor or a ceiling, or else a wall, stairs or a
 door. If a route goes both down and up, they name the last floor or flight that it crosses.
@@ -53,6 +53,8 @@ result. A reload may lose a second of walking and time, but never a player found
 - Who you were listening for isn't kept, so a night carries on with everyone heard.
 - If several tabs are indoors, only the one that went in last is saved. The others play on, and
   can't overwrite it. Going back inside from the roof counts as going in.
+- It's all in the browser's local storage, so a browser that's killed outright, rather than
+  reloaded, may lose what it hadn't yet written to disk.
 
 ## The rules, and how they're checked
 
@@ -105,6 +107,8 @@ Sound takes no time to cross the building, so a distant player doesn't lag eithe
   mix keeps changing. That's checked through the whole tune at four sample rates, and for two bars
   at three higher ones, of which the highest is allowed two thirds of a millisecond. It's also only
   tested that a note swells and stops on time, and that nobody sits out a bar.
+- Only tested: the tune neither pauses nor restarts on the way to the roof and back, or while the
+  plan is shown (test/roof.mjs).
 
 **Every musician's room can be reached on foot.** No door is ever locked.
 
@@ -120,21 +124,42 @@ Sound takes no time to cross the building, so a distant player doesn't lag eithe
 - Only tested, in generated cases: someone who blunders round a player's room, at any frame rates,
   always has room to stand and can walk away (play/walker.tests).
 
-Two smaller rules are proved as well. A stride never takes the listener to another cell through a
+**Carrying on gives the same night.**
+
+- Proved: a stored night is accepted just when it's for this house, every cell and door that it
+  names is there, and it passes a check that the listener has room to stand. A chain of openings,
+  doorways and stairs then joins their cell to the start (play/bookmark.stet).
+- Proved: the cells that were stored are the ones that count as explored, and just the players in
+  their rooms count as found (play/notebook.stet).
+- Only tested, in generated cases: that check of room to stand. Wherever someone has blundered,
+  their night is accepted, and has the same routes and mix (play/bookmark.tests). From a spot that's
+  accepted, even one written by hand, the highs lead to all five (play/street.tests).
+- Only tested: what the page saves and when, what the street offers, and two tabs at once
+  (ui/memory.tests).
+
+Three smaller rules are proved as well. A stride never takes the listener to another cell through a
 wall or a closed door (play/walker.stet). Visiting a cell finds just the players in its room, and
-nobody who has been found is lost (play/notebook.stet).
+nobody who has been found is lost (play/notebook.stet). The roof's mix has the same players and
+bands as the one that it swells from (play/mixer.stet). How loud they are on the way is only tested,
+in the samples, from generated places (play/roof.tests).
 
 Page tests play a whole night with the keyboard, and read back the plan, the levels and the result.
-For all 999 houses, it's tested that no player's mark or name covers another's on the plan.
+They measure the plan in windows from a phone's to a tablet's. For all 999 houses, it's tested that
+no player's mark or name covers another's, however the floors are laid out. The listener's own mark
+is drawn over any name that it passes.
+
 test/listen.mjs measures the built page's real output in each ear, and as a door opens and closes.
 test/night.mjs listens on the roof and in the next house, and checks that a key or a click resumes
-sound that the browser has paused. Nobody has yet judged the sound by listening.
+sound that the browser has paused. test/roof.mjs measures the swell, and the silence at no volume
+before and after a reload. test/keys.mjs presses the number keys. Nobody has yet judged the sound by
+listening.
 
 ## Working on it
 
     stet run --watch                  # serves the page
     stet prove --thorough
     stet test --thorough --scripts    # needs Node 22.15 or later, and Chromium
+    stet accept                       # after changing a type that's stored
     stet release                      # writes the site to site/dist
 
 | In site/src | What it has |
@@ -143,14 +168,14 @@ sound that the browser has paused. Nobody has yet judged the sound by listening.
 | acoustics/ | What each band loses, its best route, and where it seems to come from |
 | music/ | The tune, its arrangement and the clock |
 | audio/ | The instruments, the three bands and the two ears, which run on the audio thread |
-| play/ | Walking, finding and mixing |
+| play/ | Walking, finding, mixing, and what's kept of a night |
 | scene/ | The first-person picture, on a 2D canvas |
 | ui/ | The page's state and views |
 
 The page uses Stet's look, icons and dialog. It leaves out these parts:
 
 - widgets/shortcuts, since walking needs keys that are held, and found by their place on the
-  keyboard. The other six keys go through the same handler.
+  keyboard. The other keys go through the same handler.
 - widgets/toasts, since the one notice is a caption in the picture, in its player's color.
 - extra/data_table, since the readout is three fixed lines with nothing to sort or filter.
 - extra/zoomable and extra/gestures, since the plan is always shown whole, the arrow keys are
