@@ -35,16 +35,59 @@ inside or to another house gives the indoor mix at once. The roof has the same V
 
 There are 999 houses, and a link such as `?house=12` always leads to the same one.
 
+## A power cut
+
+The street's **Power cut** switch makes any fresh night a harder one, in the same house and with the
+players in the same rooms. A link such as `?house=12&power=cut` turns it on, and the address follows
+the switch. Carrying on a night of the other kind changes neither. The roof's **Try another house**
+keeps the kind of the night that was just played.
+
+**The dark.** The picture fades to black at about three meters, and no lamp works. A found player's
+room is candlelit, and so shows from any distance. There are no hints or meters, whatever Ears only
+says. On its four blank floors, the plan has only the listener, the players found, and the stretches
+walked and rooms entered, with their walls and doors. It draws no routes and no beds.
+
+**The sleepers.** Three neighbors are asleep on three floors, in apartments with no player. The
+house number decides where. Each can be disturbed by leaving one player's apartment open, so each
+bed is in a room off the hall: a parlor, or failing that a kitchen. It takes the place of a piece of
+furniture.
+
+- A snore travels as a player's sound does, and is turned down while you listen for a player.
+- A sleeper is disturbed while any player's highs lose less than 18 dB on the way to the bed. They
+  mutter, and the screen says that someone is stirring, even over the large plan.
+- Eight seconds of that without a break wakes them, and so does walking into their room. They bang
+  on the pipes, which is heard alike all over the house, and the screen names their apartment for
+  five seconds. They then stay awake and silent.
+
+**The end.** Finding the fifth player brings back the lamps, the hints and the whole plan, with the
+beds marked. Nobody stirs or wakes after that. Those still asleep snore on, but not on the roof.
+
+Each house's best power cut is the one with the fewest woken, and then the fewest whole seconds. A
+tie keeps the older. It counts from the moment that the fifth player is found.
+
+These must always hold:
+
+- Every house's power cut can be finished on foot with nobody woken, and closing a door never
+  disturbs anyone.
+- Until the power is back, the plan gives away nothing about a place where the listener hasn't been.
+- An ordinary night looks and sounds as it did before there were power cuts.
+
 ## What's remembered
 
 The browser remembers one night, in the house that you last went into: where you stand and face,
 the open doors, who's been found, what's been explored, the time, and the doors counted for the
-result. A reload may lose a second of walking and time, but never a player found or a door worked.
+result. Of a power cut, it also keeps who's awake and how long each sleeper has been disturbed. A
+reload may lose a second of walking and time, but never a player found, a door worked or a neighbor
+woken.
 
 - That house's link, or an address that names no valid house, opens on its street. The street says
-  how many have been found, and offers **Carry on** and **Start again**.
-- Time doesn't run on the street or while the page is closed. A finished night carries on indoors,
-  with its result unchanged.
+  what kind of night it is and how many have been found, and offers **Carry on** and **Start
+  again**. A night that was saved before there were power cuts is an ordinary one.
+- Time doesn't run on the street or while the page is closed, and nor do the sleepers' counts. A
+  finished night carries on indoors, with its result unchanged.
+- Each house's best power cut is shown on its street and its roof. The bests are stored apart from
+  the night, so neither is lost with the other, and any tab can set one. The roof calls a best new
+  for the night that set it, until another beats it.
 - Looking at another house from the street forgets nothing. Going into it, or starting again,
   replaces the night.
 - Volume and Ears only are remembered, for all houses alike.
