@@ -22,7 +22,7 @@ pub fn between(house: Building, from: Size, to: Size) -> Barrier? {
   if up == 0 { :wall } else { none }
 }
 
-fn all_passages(house: Building) -> List<Passage> {
+pub fn all_passages(house: Building) -> List<Passage> {
   var passages = List<Passage>()
   for from in 0..house.layout.cells.size {
     for to in 0..house.layout.cells.size {
@@ -45,7 +45,7 @@ fn loss_at(barrier: Barrier, open_doors: Set<Size>, band: Band) -> Int {
 }
 
 // The least loss from each cell to the listener, found by adding the nearest cell each time.
-fn least_losses(
+pub fn least_losses(
   passages: [Passage],
   open_doors: Set<Size>,
   band: Band,

@@ -1,4 +1,4 @@
-// A finished building: its layout, what its rooms are, and where the players are.
+// A finished building: its layout, what its rooms are, and where the players and any sleepers are.
 import ../music/player { Player }
 import ./grid { Direction, Spot }
 import ./layout { Layout }
@@ -17,14 +17,19 @@ pub data Room { kind: RoomKind, apartment: Text? = none }
 // A door hangs in one side of a cell, and swings into that cell.
 pub data Door { cell: Size, side: Direction }
 
+// `beds` has the cells where neighbors are asleep, which they are only in a power cut.
 pub data Building {
   number: HouseNumber,
   layout: Layout,
   rooms: List<Room>,
   doors: List<Door>,
   seats: [Size; 5],
-} where every seat in seats { seat < layout.cells.size }
+  beds: List<Size> = [],
+}
+  where (every seat in seats { seat < layout.cells.size })
+    and every bed in beds { bed < layout.cells.size }
 
+pub fn Building.cell_ids(self) -> List<Size> { List.filled_by(@layout.cells.size, id => Size(id)) }
 pub fn Building.seat(self, player: Player) -> Size { @seats[Int(player)] }
 pub fn Building.spot(self, cell: Size) -> Spot { @layout.cells[cell].spot }
 pub fn Building.center(self, cell: Size) -> Point { space.center(@layout.cells[cell]) }

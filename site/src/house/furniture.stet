@@ -27,5 +27,6 @@ pub data Furnishing { piece: Piece, side: Direction }
 pub fn in_cell(building: Building, cell: Size) -> Furnishing? {
   pieces = pieces_for(building.room_at(cell).kind)
   if pieces.is_empty() or building.layout.has_door(cell) or building.seats.has(cell) { return none }
-  Furnishing { piece: pieces[cell % pieces.size], side: try building.bare_walls(cell).first() }
+  piece = if building.beds.has(cell) { Piece.bed } else { pieces[cell % pieces.size] }
+  Furnishing { piece, side: try building.bare_walls(cell).first() }
 }
