@@ -1,24 +1,9 @@
-// What reaches the listener: how loud each band of each player is, and where it seems to come from.
+// What reaches the listener: how loud each band of each voice is, and where it seems to come from.
 import ../house/building { Building }
 import ../house/space { Point }
-import ../music/player { Player }
 import ./routes { Route }
 import ./transmission { Band, Fabric, Passage }
-
-// The route that each player's sound takes to the listener, in one band.
-pub fn best_routes(
-  building: Building,
-  fabric: Fabric,
-  open_doors: Set<Size>,
-  band: Band,
-  listener: Size,
-) -> List<Route?> {
-  claim result.size == 5 and every player: Player {
-    fabric.network(open_doors, band).is_best(result[Int(player)], building.seat(player), listener)
-  }
-
-  fabric.network(open_doors, band).best_routes(building.seats, listener)
-}
+import ./voice { Voice }
 
 // The most telling thing that a sound passes on its way.
 pub table Way  | words: Str {
@@ -62,8 +47,8 @@ pub spec fn Way.describes(
   }
 }
 
-// One band of one player. `cells` runs from the player's to the listener's.
-pub data Arrival { player: Player, band: Band, loss: Int, cells: List<Size>, way: Way }
+// One band of one voice. `cells` runs from where it's made to the listener.
+pub data Arrival { voice: Voice, band: Band, loss: Int, cells: List<Size>, way: Way }
 
 // Whether this arrival has the loss, the cells and the words of that route.
 pub spec fn Arrival.follows(
@@ -76,11 +61,11 @@ pub spec fn Arrival.follows(
   if any step in route.steps { step >= fabric.passages.size } { return false }
   passages = route.steps.map(step => fabric.passages[step])
   @loss == route.loss
-    and @cells == [building.seat(@player)] + passages.map(passage => passage.to)
+    and @cells == [@voice.cell_in(building)] + passages.map(passage => passage.to)
     and @way.describes(passages, building, open_doors)
 }
 
-// Whether it came by a route from its player to the listener, and no other loses less in its band.
+// Whether it came by a route from its voice to the listener, and no other loses less in its band.
 pub spec fn Arrival.is_best(
   self,
   building: Building,
@@ -89,7 +74,7 @@ pub spec fn Arrival.is_best(
   listener: Size,
 ) -> Bool {
   any route: Route {
-    fabric.network(open_doors, @band).is_best(route, building.seat(@player), listener)
+    fabric.network(open_doors, @band).is_best(route, @voice.cell_in(building), listener)
       and @follows(route, building, fabric, open_doors)
   }
 }
@@ -100,24 +85,50 @@ pub fn listen(
   open_doors: Set<Size>,
   listener: Size,
 ) -> List<Arrival> {
-  // Each band of each player arrives just once, and by the route that weakens it least.
-  claim result.size == 15
-  claim every i in 0..15 { Int(result[i].band) * 5 + Int(result[i].player) == i }
+  // Each band of each voice arrives just once, and by the route that weakens it least.
+  spec voices = Voice.all_in(building)
+  claim result.size == 3 * voices.size
+  claim every band: Band {
+    every i in 0..voices.size {
+      result[Int(band) * voices.size + i].band == band
+        and result[Int(band) * voices.size + i].voice == voices[i]
+    }
+  }
+
   claim every arrival in result { arrival.is_best(building, fabric, open_doors, listener) }
 
+  listen_for(building, fabric, open_doors, listener, :low)
+    + listen_for(building, fabric, open_doors, listener, :middle)
+    + listen_for(building, fabric, open_doors, listener, :high)
+}
+
+fn listen_for(
+  building: Building,
+  fabric: Fabric,
+  open_doors: Set<Size>,
+  listener: Size,
+  band: Band,
+) -> List<Arrival> {
+  claim result.size == Voice.all_in(building).size
+  claim every i in 0..result.size {
+    result[i].band == band and result[i].voice == Voice.all_in(building)[i]
+  }
+
+  claim every arrival in result { arrival.is_best(building, fabric, open_doors, listener) }
+
+  voices = Voice.all_in(building)
+  cells = voices.map(voice => voice.cell_in(building))
+  found = fabric.network(open_doors, band).best_routes(cells, listener)
   var arrivals = List<Arrival>()
-  for band in Band.all {
-    found = best_routes(building, fabric, open_doors, band, listener)
-    for player in Player.all {
-      route = found[Int(player)] else panic("sound can go wherever a person can")
-      arrivals.push(arrive(building, fabric, open_doors, player, band, route))
-    }
+  for i, voice in voices {
+    route = found[i] else panic("sound can go wherever a person can")
+    arrivals.push(arrive(building, fabric, open_doors, voice, band, route))
   }
 
   arrivals
 }
 
-// If some doors are closed and none is opened, each of the fifteen loses at least what it did.
+// If some doors are closed and none is opened, each arrival loses at least what it did.
 pub proof fn closing_doors_makes_no_arrival_louder(
   building: Building,
   fabric: Fabric,
@@ -130,20 +141,20 @@ pub proof fn closing_doors_makes_no_arrival_louder(
   require every door in open_after { open_before.has(door) }
   require listen(building, fabric, open_before, listener).has(before)
   require listen(building, fabric, open_after, listener).has(after)
-  require before.player == after.player and before.band == after.band
+  require before.voice == after.voice and before.band == after.band
   claim before.loss <= after.loss
 
-  (band, seat) = (before.band, building.seat(before.player))
+  (band, source) = (before.band, before.voice.cell_in(building))
   prove every old_route: Route {
     every new_route: Route {
-      if fabric.network(open_before, band).is_best(old_route, seat, listener)
-          and fabric.network(open_after, band).is_best(new_route, seat, listener) {
+      if fabric.network(open_before, band).is_best(old_route, source, listener)
+          and fabric.network(open_after, band).is_best(new_route, source, listener) {
         old_route.loss <= new_route.loss
       }
     }
   } by {
     transmission.closing_doors_is_never_louder(
-      fabric, band, seat, listener, open_before, open_after, old_route, new_route,
+      fabric, band, source, listener, open_before, open_after, old_route, new_route,
     )
   }
 }
@@ -152,17 +163,17 @@ fn arrive(
   building: Building,
   fabric: Fabric,
   open_doors: Set<Size>,
-  player: Player,
+  voice: Voice,
   band: Band,
   route: Route,
 ) -> Arrival {
-  claim result.player == player
+  claim result.voice == voice
     and result.band == band
     and result.follows(route, building, fabric, open_doors)
 
   passages = route.steps.map(step => fabric.passages[step])
-  cells = [building.seat(player)] + passages.map(passage => passage.to)
-  Arrival { player, band, loss: route.loss, cells, way: way_of(building, passages, open_doors) }
+  cells = [voice.cell_in(building)] + passages.map(passage => passage.to)
+  Arrival { voice, band, loss: route.loss, cells, way: way_of(building, passages, open_doors) }
 }
 
 // A route may go both down and up, and it's the last floor or flight that the listener hears.

@@ -1,11 +1,13 @@
 import ../house/architect
 import ../house/building { HouseNumber }
 import ../house/samples
+import ../music/player { Player }
 
 fn arrival(listener: Size, band: Band, open_doors: [Size] = []) -> Arrival {
   house = samples.cottage()
   all = listen(house, Fabric.of(house.layout), Set.of(open_doors), listener)
-  all.first_where(it => it.player == :piano and it.band == band) else panic("it didn't arrive")
+  all.first_where(it => it.voice == :player(:piano) and it.band == band)
+    else panic("it didn't arrive")
 }
 
 fn degrees_at(listener: Size, band: Band) -> F64 {
@@ -24,14 +26,14 @@ test "each arrival says what it came through" {
 
 test "from upstairs, sound comes through the ceiling and down the stairs" {
   house = Building { ..samples.cottage(), seats: [11; 5] }
-  all = listen(house, Fabric.of(house.layout), Set(), 8).filter(it => it.player == :sax)
+  all = listen(house, Fabric.of(house.layout), Set(), 8).filter(it => it.voice == :player(:sax))
   expect all.map(it => it.way) == [:ceiling, :stairs_above, :stairs_above]
 }
 
 fn way_in(number: HouseNumber, listener: Size, player: Player, band: Band) -> Way? {
   house = architect.design(number)
   all = listen(house, Fabric.of(house.layout), Set(), listener)
-  all.first_where(it => it.player == player and it.band == band)?.way
+  all.first_where(it => it.voice == :player(player) and it.band == band)?.way
 }
 
 test "a route that goes both down and up is named for its last floor or flight" {
@@ -83,7 +85,7 @@ test "from another floor, lows mostly come through it and highs always take the 
     for cell in 0..house.layout.cells.size {
       if house.room_at(cell).kind != :hall { continue }
       for heard in listen(house, fabric, Set(), cell) {
-        if house.spot(house.seat(heard.player)).floor == house.spot(cell).floor { continue }
+        if house.spot(heard.voice.cell_in(house)).floor == house.spot(cell).floor { continue }
         if heard.band == :low { lows.push(heard.way) }
         if heard.band == :high { highs.push(heard.way) }
       }

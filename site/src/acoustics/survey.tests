@@ -4,7 +4,8 @@ import random
 import ../house/architect
 import ../house/building { Building, HouseNumber }
 import ../house/grid { Direction }
-import ./hearing
+import ../neighbors/beds
+import ./hearing { Arrival }
 import ./transmission { Band, Barrier, Fabric, Passage }
 
 // What's between two cells, if they touch.
@@ -103,18 +104,25 @@ test "a house's passages are those found by comparing every pair of cells" (numb
   expect built.size == surveyed.size and Set<Passage>.of(built) == Set<Passage>.of(surveyed)
 }
 
-test "each arrival has the least loss, and its cells add up to that loss" (
+fn maker_of(house: Building, arrival: Arrival) -> Size {
+  match arrival.voice {
+    :player(player) => house.seats[Int(player)]
+    :sleeper(sleeper) => house.beds[sleeper]
+  }
+}
+
+test "each arrival from a player or a sleeper has the least loss, and its cells add up to that" (
   number: HouseNumber,
   place: u16,
   seed: u16,
 ) {
-  house = architect.design(number)
+  house = beds.made_up(architect.design(number))
   (listener, open_doors) = (place % house.layout.cells.size, some_doors(house, seed))
   passages = all_passages(house)
   least = Band.all.map(band => least_losses(passages, open_doors, band, listener))
   for arrival in hearing.listen(house, Fabric.of(house.layout), open_doors, listener) {
-    expect least[Int(arrival.band)].get(house.seat(arrival.player)) == arrival.loss
-    expect arrival.cells.first() == house.seat(arrival.player) and arrival.cells.last() == listener
+    expect least[Int(arrival.band)].get(maker_of(house, arrival)) == arrival.loss
+    expect arrival.cells.first() == maker_of(house, arrival) and arrival.cells.last() == listener
 
     var total = 0
     for i in 1..arrival.cells.size {
@@ -132,7 +140,7 @@ test "each arrival's words are true of its route" (number: HouseNumber, offset: 
   for listener in Int(offset % 16)..house.layout.cells.size by 16 {
     for arrival in hearing.listen(house, fabric, open_doors, listener) {
       expect arrival.way.words == words_for(house, arrival.cells, open_doors)
-      expect (arrival.way == :direct) == house.share_room(listener, house.seat(arrival.player))
+      expect (arrival.way == :direct) == house.share_room(listener, maker_of(house, arrival))
     }
   }
 }

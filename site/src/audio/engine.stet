@@ -1,5 +1,6 @@
 // Plays the score, splits each player into three bands, and puts each band in its own place.
 import ../acoustics/transmission { Band }
+import ../acoustics/voice { Voice }
 import ../music/conductor { Conductor, SampleRate }
 import ../music/player { Player }
 import ../music/score { Score }
@@ -13,7 +14,7 @@ import ./timbres { Effect }
 const low_edge = 320.0
 const high_edge = 1200.0
 
-pub data Source { player: Player, band: Band, placement: Placement }
+pub data Source { voice: Voice, band: Band, placement: Placement }
 pub data Mix { sources: List<Source>, echo: F64 }
 
 // One band of one player, on its way to both ears.
@@ -78,7 +79,8 @@ pub fn Engine.set_mix(edit self, mix: Mix) {
 
   @echo = mix.echo
   for source in mix.sources {
-    edit strand = @musicians[Int(source.player)].strands[Int(source.band)]
+    :player(player) = source.voice else continue
+    edit strand = @musicians[Int(player)].strands[Int(source.band)]
     strand.left.place(source.placement)
     strand.right.place(source.placement)
   }

@@ -22,7 +22,7 @@ fn record(
 }
 
 fn source(player: Player, band: Band, gain: F64 = 1.0, bearing: F64 = 0.0) -> Source {
-  Source { player, band, placement: Placement { gain, bearing } }
+  Source { voice: :player(player), band, placement: Placement { gain, bearing } }
 }
 
 fn decibels(samples: [F64]) -> F64 {

@@ -44,7 +44,8 @@ fn heard(house: Building, cell: Size, open_doors: Set<Size>) -> List<Arrival> {
 }
 
 fn one_of(arrivals: [Arrival], player: Player, band: Band) -> Arrival {
-  arrivals.first_where(it => it.player == player and it.band == band) else panic("it didn't arrive")
+  arrivals.first_where(it => it.voice == :player(player) and it.band == band)
+    else panic("it didn't arrive")
 }
 
 // The listener stands where the arrivals end, turned this far from the first of them.

@@ -20,15 +20,16 @@ pub fn bearing(building: Building, arrival: Arrival, listener: Walker) -> F64 {
 }
 
 // Straining to hear one player halves their loss in decibels, which keeps a distant one audible and
-// never makes a weaker route the louder. The others fade into the background.
+// never makes a weaker route the louder. The others fade into the background, as do the sleepers.
 fn gain(arrival: Arrival, followed: Player?) -> F64 {
   chosen = followed else return arrival.gain()
-  if arrival.player == chosen { arrival.gain().sqrt() * 1.3 } else { arrival.gain() * 0.1 }
+  if arrival.voice == :player(chosen) { arrival.gain().sqrt() * 1.3 } else { arrival.gain() * 0.1 }
 }
 
 // A route's shape has no say in its gain, so a test of every loss is a test of every arrival.
 pub proof fn gain_depends_on_loss_alone(one: Arrival, other: Arrival, followed: Player?) {
-  require one.loss == other.loss and (followed == one.player) == (followed == other.player)
+  require one.loss == other.loss
+  require if followed is some(it) { (one.voice == :player(it)) == (other.voice == :player(it)) }
   claim identical(gain(one, followed), gain(other, followed))
 }
 
@@ -38,16 +39,16 @@ pub fn indoors(
   listener: Walker,
   followed: Player? = none,
 ) -> Mix {
-  // Every arrival is played once, as its own player and band, and at its own gain.
+  // Every arrival is played once, as its own voice and band, and at its own gain.
   claim result.sources.size == arrivals.size
   claim every i in 0..arrivals.size {
-    result.sources[i].player == arrivals[i].player
+    result.sources[i].voice == arrivals[i].voice
       and result.sources[i].band == arrivals[i].band
       and identical(result.sources[i].placement.gain, gain(arrivals[i], followed))
   }
 
   sources = arrivals.map(arrival => Source {
-    player: arrival.player,
+    voice: arrival.voice,
     band: arrival.band,
     placement: Placement {
       gain: gain(arrival, followed),
@@ -63,18 +64,20 @@ const swell_seconds = 3.0
 // The mix this long after the listener has come up from hearing `indoors`. It swells from that
 // until the players stand in a row, from left to right.
 pub fn on_the_roof(indoors: Mix, seconds: F64) -> Mix {
-  // Nobody drops out of the mix on the way.
+  // Nobody drops out of the mix on the way, but no sleeper is heard in it.
   claim result.sources.size == indoors.sources.size
   claim every i in 0..indoors.sources.size {
-    result.sources[i].player == indoors.sources[i].player
+    result.sources[i].voice == indoors.sources[i].voice
       and result.sources[i].band == indoors.sources[i].band
+      and if indoors.sources[i].voice is :sleeper(_) { result.sources[i].placement.gain == 0.0 }
   }
 
   // It eases in, since even a small share of the roof is loud beside a quiet hall.
   elapsed = min(seconds / swell_seconds, 1.0)
   share = elapsed * elapsed * (3.0 - 2.0 * elapsed)
   sources = indoors.sources.map(source => {
-    in_the_row = Placement { gain: 0.85, bearing: F64(Int(source.player) - 2) * 0.3 }
+    :player(player) = source.voice else return Source { ..source, placement: Placement {} }
+    in_the_row = Placement { gain: 0.85, bearing: F64(Int(player) - 2) * 0.3 }
     Source { ..source, placement: between(source.placement, in_the_row, share) }
   })
 

@@ -7,7 +7,7 @@ fn piano_heard(heading: F64, open_doors: [Size] = []) -> List<Placement> {
   house = samples.cottage()
   arrivals = hearing.listen(house, Fabric.of(house.layout), Set.of(open_doors), 11)
   mix = indoors(house, arrivals, Walker { cell: 11, feet: house.center(11), heading })
-  mix.sources.filter(source => source.player == :piano).map(source => source.placement)
+  mix.sources.filter(source => source.voice == :player(:piano)).map(source => source.placement)
 }
 
 test "the lows are in one ear and the highs in the other, and turning round swaps them" {
@@ -26,7 +26,14 @@ test "straining for one player brings them forward, and more loss is still never
   extra: u8,
   followed: Player?,
 ) {
-  arrival = Arrival { player: :sax, band: :high, loss: loss % 1000, cells: [0], way: :direct }
+  arrival = Arrival {
+    voice: :player(:sax),
+    band: :high,
+    loss: loss % 1000,
+    cells: [0],
+    way: :direct,
+  }
+
   expect gain(Arrival { ..arrival, loss: arrival.loss + extra }, followed)
     <= gain(arrival, followed)
   expect gain(arrival, :piano) < gain(arrival, none) < gain(arrival, :sax)
@@ -36,9 +43,22 @@ test "straining for one player brings them forward, and more loss is still never
 test "each extra tenth of a decibel is no louder, all the way down to silence" {
   followed: Player? = each(none, some(Player.sax), some(Player.piano))
   gains = List.filled_by(70_000, loss => {
-    gain(Arrival { player: :sax, band: :high, loss, cells: [0], way: :direct }, followed)
+    gain(Arrival { voice: :player(:sax), band: :high, loss, cells: [0], way: :direct }, followed)
   })
 
   for loss in 1..gains.size { expect gains[loss] <= gains[loss - 1] }
   expect gains.last() == 0.0
+}
+
+test "a snore from the pianist's cell is placed as the piano is, whoever else is listened for" {
+  house = Building { ..samples.cottage(), beds: [12, 9] }
+  followed: Player? = each(none, some(Player.sax))
+  for cell in house.cell_ids() {
+    arrivals = hearing.listen(house, Fabric.of(house.layout), Set(), cell)
+    listener = Walker { cell, feet: house.center(cell), heading: 1.0 }
+    sources = indoors(house, arrivals, listener, followed: followed).sources
+    snore = sources.filter(it => it.voice == :sleeper(1)).map(it => it.placement)
+    expect snore.size == 3
+    expect snore == sources.filter(it => it.voice == :player(:piano)).map(it => it.placement)
+  }
 }

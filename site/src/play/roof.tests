@@ -30,7 +30,7 @@ fn heard_by(
 fn all_in_a_row() -> Mix {
   sources = Player.all.flat_map(player => {
     placement = Placement { gain: 0.85, bearing: [-0.6, -0.3, 0.0, 0.3, 0.6][Int(player)] }
-    Band.all.map(band => Source { player, band, placement })
+    Band.all.map(band => Source { voice: :player(player), band, placement })
   })
 
   Mix { sources, echo: 0.1 }

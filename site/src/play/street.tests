@@ -29,7 +29,8 @@ fn Search.finds_by_ear(edit self, player: Player) -> Bool {
   for _ in 0..1200 {
     @notes.visit(@house, @walker.cell)
     if @house.share_room(@walker.cell, @house.seat(player)) { return true }
-    highs = arrivals.first_where(it => it.player == player and it.band == :high) else return false
+    highs =
+      arrivals.first_where(it => it.voice == :player(player) and it.band == :high) else return false
     before = copy @walker
     @walker.heading = highs.heading(@house, @walker.feet)
     @walker.advance(@house, @open_doors, Intent { forward: 1.0 }, 0.1)

@@ -13,10 +13,11 @@ pub type Form = note(Point) | ring(List<Point>)
 pub data Trace { cell: Size, form: Form, color: Literal, opacity: F64 }
 
 pub fn of(building: Building, arrival: Arrival, beats: F64) -> List<Trace> {
+  :player(player) = arrival.voice else return []
   match arrival.band {
-    :low => ripples(building, arrival, beats)
+    :low => ripples(building, arrival, beats, player.color)
     :middle => []
-    :high => notes(building, arrival, beats)
+    :high => notes(building, arrival, beats, player.color)
   }
 }
 
@@ -24,7 +25,7 @@ pub fn of(building: Building, arrival: Arrival, beats: F64) -> List<Trace> {
 const cells_shown = 4.0
 const notes_in_cell = 3
 
-fn notes(building: Building, arrival: Arrival, beats: F64) -> List<Trace> {
+fn notes(building: Building, arrival: Arrival, beats: F64, color: Literal) -> List<Trace> {
   last = arrival.cells.size - 1
   var found = List<Trace>()
   for slot in 0..last * notes_in_cell {
@@ -47,7 +48,7 @@ fn notes(building: Building, arrival: Arrival, beats: F64) -> List<Trace> {
     found.push(Trace {
       cell: if share < 0.5 { from } else { to },
       form: :note(on_route + drift),
-      color: arrival.player.color,
+      color,
       opacity: min(min(left * 3.0, cells_shown - left), 0.9),
     })
   }
@@ -55,7 +56,7 @@ fn notes(building: Building, arrival: Arrival, beats: F64) -> List<Trace> {
   found
 }
 
-fn ripples(building: Building, arrival: Arrival, beats: F64) -> List<Trace> {
+fn ripples(building: Building, arrival: Arrival, beats: F64, color: Literal) -> List<Trace> {
   for i in reverse 1..arrival.cells.size {
     (beyond, cell) = (arrival.cells[i - 1], arrival.cells[i])
     if Direction.all.any(side => building.layout.exit(cell, side)?.to == beyond) { continue }
@@ -64,7 +65,7 @@ fn ripples(building: Building, arrival: Arrival, beats: F64) -> List<Trace> {
       Trace {
         cell,
         form: :ring(ring(building, cell, beyond, spread * 0.95)),
-        color: arrival.player.color,
+        color,
         opacity: 0.7 * (1.0 - spread),
       }
     })

@@ -27,7 +27,7 @@ test "ripples on a floor or a ceiling are on the one that the readout names" (
   fabric = Fabric.of(house.layout)
   for listener in Int(offset % 16)..house.layout.cells.size by 16 {
     for arrival in hearing.listen(house, fabric, Set(), listener) {
-      ripple = ripples(house, arrival, 0.5).first() else continue
+      ripple = ripples(house, arrival, 0.5, "white").first() else continue
       :ring(points) = ripple.form else panic("a ripple is a ring")
       is_on_wall = points.any(point => point.z != points[0].z)
       if is_on_wall { continue }

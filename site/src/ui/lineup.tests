@@ -45,7 +45,7 @@ test "after a change of house, all fifteen lines of the readout are the new hous
   arrivals = hearing.listen(other, Fabric.of(other.layout), Set(), 0)
   for i, player in Player.all {
     tab.press("{i + 1}")
-    theirs = arrivals.filter(it => it.player == player)
+    theirs = arrivals.filter(it => it.voice == :player(player))
     expect tab.texts(css(".way")) == theirs.map(it => "{it.band.label} {it.way.words}")
     expect tab.texts(css(".level")) == theirs.map(it => "−{it.loss / 10}.{it.loss % 10} dB")
   }

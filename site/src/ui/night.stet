@@ -150,7 +150,7 @@ pub action greet() {
 }
 
 pub fn arrivals_of(player: Player) -> List<Arrival> {
-  @arrivals.filter(arrival => arrival.player == player)
+  @arrivals.filter(arrival => arrival.voice == :player(player))
 }
 
 // Choosing the same player again goes back to hearing everyone.

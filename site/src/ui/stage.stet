@@ -43,7 +43,7 @@ fn fit(canvas: HTMLCanvasElement) {
 fn shot(width: F64, height: F64) -> Shot {
   listener = night.listener
   eye = listener.feet + space.up(eye_height)
-  hinted = night.arrivals.filter(arrival => arrival.player == night.hinted)
+  hinted = night.hinted.map(player => night.arrivals_of(player)) else []
   Shot {
     camera: Camera {
       eye,
