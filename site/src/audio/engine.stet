@@ -1,13 +1,16 @@
-// Plays the score, splits each player into three bands, and puts each band in its own place.
+// Plays the score and any sleepers, splits each voice into three bands, and puts each band in its
+// own place.
 import ../acoustics/transmission { Band }
 import ../acoustics/voice { Voice }
 import ../music/conductor { Conductor, SampleRate }
 import ../music/player { Player }
 import ../music/score { Score }
+import ../neighbors/sleep { Sleep }
 import ./ears { Channel, Placement }
 import ./filter { Filter, Pass }
 import ./instrument { Instrument }
 import ./reverb { Reverb }
+import ./throat { Throat }
 import ./timbres { Effect }
 
 // Where the bands meet, in hertz.
@@ -15,9 +18,9 @@ const low_edge = 320.0
 const high_edge = 1200.0
 
 pub data Source { voice: Voice, band: Band, placement: Placement }
-pub data Mix { sources: List<Source>, echo: F64 }
+pub data Mix { sources: List<Source>, echo: F64, sleepers: List<Sleep> = [] }
 
-// One band of one player, on its way to both ears.
+// One band of one voice, on its way to both ears.
 data Strand { filters: List<Filter>, left: Channel, right: Channel }
 
 // Each filter is used twice, which makes the three bands add up to the whole sound again.
@@ -35,13 +38,30 @@ fn Strand.new(band: Band, rate: F64) -> Strand {
   }
 }
 
+// Filters `sound` down to this band where it is, and adds that to what each ear gets.
+fn Strand.carry(edit self, edit sound: [F64], edit left: [F64], edit right: [F64]) {
+  for edit stage in @filters {
+    for edit sample in sound { sample = stage.next(sample) }
+  }
+
+  @left.carry(sound, edit left)
+  @right.carry(sound, edit right)
+}
+
+fn Strand.place(edit self, placement: Placement) {
+  @left.place(placement)
+  @right.place(placement)
+}
+
 data Musician { instrument: Instrument, strands: List<Strand> }
+data Sleeper { throat: Throat, strands: List<Strand> }
 
 fn block() -> List<F64> { List.filled(conductor.longest_block, 0.0) }
 
 pub type Engine {
   conductor: Conductor,
   musicians: List<Musician>,
+  sleepers: List<Sleeper>,
   effects: Instrument,
   left_reverb: Reverb,
   right_reverb: Reverb,
@@ -52,16 +72,16 @@ pub type Engine {
   part: List<F64> = block(),
 }
 
-pub fn Engine.new(take music: Score, sample_rate: SampleRate) -> Engine {
+pub fn Engine.new(take music: Score, sample_rate: SampleRate, sleepers: Size = 0) -> Engine {
   rate = F64(sample_rate)
-  musician = Musician {
-    instrument: Instrument(rate),
-    strands: Band.all.map(band => Strand(band, rate)),
-  }
-
+  strands = Band.all.map(band => Strand(band, rate))
   Engine {
     conductor: Conductor(music, sample_rate),
-    musicians: List.filled(Player.all.size, musician),
+    musicians: List.filled(Player.all.size, Musician { instrument: Instrument(rate), strands }),
+    sleepers: List.filled_by(sleepers, sleeper => Sleeper {
+      throat: Throat(sleeper, rate),
+      strands,
+    }),
     effects: Instrument(rate),
     left_reverb: Reverb(1.0, rate),
     right_reverb: Reverb(1.09, rate),
@@ -78,11 +98,12 @@ pub fn Engine.set_mix(edit self, mix: Mix) {
   }
 
   @echo = mix.echo
+  for sleeper, state in mix.sleepers { @sleepers[sleeper].throat.follow(state) }
   for source in mix.sources {
-    :player(player) = source.voice else continue
-    edit strand = @musicians[Int(player)].strands[Int(source.band)]
-    strand.left.place(source.placement)
-    strand.right.place(source.placement)
+    match source.voice {
+      :player(player) => @musicians[Int(player)].strands[Int(source.band)].place(source.placement)
+      :sleeper(sleeper) => @sleepers[sleeper].strands[Int(source.band)].place(source.placement)
+    }
   }
 }
 
@@ -125,12 +146,16 @@ fn Engine.render(edit self, size: Size) {
     musician.instrument.render(edit @whole[..size])
     for edit strand in musician.strands {
       @part.copy_from(@whole)
-      for edit stage in strand.filters {
-        for edit sample in @part[..size] { sample = stage.next(sample) }
-      }
+      strand.carry(edit @part[..size], edit @left, edit @right)
+    }
+  }
 
-      strand.left.carry(@part[..size], edit @left)
-      strand.right.carry(@part[..size], edit @right)
+  for edit sleeper in @sleepers {
+    if sleeper.throat.is_over() { continue }
+    sleeper.throat.render(edit @whole[..size])
+    for edit strand in sleeper.strands {
+      @part.copy_from(@whole)
+      strand.carry(edit @part[..size], edit @left, edit @right)
     }
   }
 

@@ -68,7 +68,7 @@ pub fn drum(kind: Drum) -> Timbre {
   }
 }
 
-pub type Effect = footstep | door_opening | door_closing
+pub type Effect = footstep | door_opening | door_closing | pipes
 
 pub fn effect(kind: Effect) -> Timbre {
   match kind {
@@ -83,6 +83,13 @@ pub fn effect(kind: Effect) -> Timbre {
     :door_closing => Timbre {
       partials: [partial(70.0, 0.16, 0.07), partial(135.0, 0.09, 0.05)],
       noise: partial(1100.0, 0.2, 0.02),
+    }
+    :pipes => Timbre {
+      partials: [
+        partial(233.0, 0.12, 0.16), partial(642.0, 0.12, 0.2), partial(1259.0, 0.08, 0.12),
+        partial(2081.0, 0.05, 0.07),
+      ],
+      noise: partial(2400.0, 0.3, 0.01),
     }
   }
 }

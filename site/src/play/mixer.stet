@@ -5,6 +5,7 @@ import ../audio/engine { Mix, Source }
 import ../house/building { Building, RoomKind }
 import ../house/space
 import ../music/player { Player }
+import ../neighbors/sleep { Sleep }
 import ./walker { Walker }
 
 table echo_in(room: RoomKind) -> F64 {
@@ -38,6 +39,7 @@ pub fn indoors(
   arrivals: [Arrival],
   listener: Walker,
   followed: Player? = none,
+  sleepers: [Sleep] = [],
 ) -> Mix {
   // Every arrival is played once, as its own voice and band, and at its own gain.
   claim result.sources.size == arrivals.size
@@ -56,7 +58,7 @@ pub fn indoors(
     },
   })
 
-  Mix { sources, echo: echo_in(building.room_at(listener.cell).kind) }
+  Mix { sources, echo: echo_in(building.room_at(listener.cell).kind), sleepers }
 }
 
 const swell_seconds = 3.0
@@ -81,7 +83,7 @@ pub fn on_the_roof(indoors: Mix, seconds: F64) -> Mix {
     Source { ..source, placement: between(source.placement, in_the_row, share) }
   })
 
-  Mix { sources, echo: indoors.echo + (0.1 - indoors.echo) * share }
+  Mix { ..indoors, sources, echo: indoors.echo + (0.1 - indoors.echo) * share }
 }
 
 // A gain's square root is about how loud it seems. Going by decibels would keep the faintest
