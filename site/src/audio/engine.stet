@@ -5,7 +5,7 @@ import ../acoustics/voice { Voice }
 import ../music/conductor { Conductor, SampleRate }
 import ../music/player { Player }
 import ../music/score { Score }
-import ../neighbors/sleep { Sleep }
+import ../neighbors/slumber { Sleep }
 import ./ears { Channel, Placement }
 import ./filter { Filter, Pass }
 import ./instrument { Instrument }

@@ -1,7 +1,7 @@
 // A sleeper's voice. It's a train of puffs, each of which rings at three pitches and dies away.
 // Slow puffs rattle as a snore, and quick ones run together as a mutter.
 import math { pi, tau }
-import ../neighbors/sleep { Sleep }
+import ../neighbors/slumber { Sleep }
 import ./filter { Hiss }
 
 data Puff { seconds: F64, formants: [F64; 3] = [0.0; 3], level: F64 = 0.0, breath: F64 = 0.0 }

@@ -4,6 +4,7 @@ import math { pi }
 import ../house/building { Building, HouseNumber }
 import ../house/grid { Direction }
 import ../house/space { Point }
+import ../neighbors/slumber { Sleep }
 import ./obstacles
 import ./walker { Walker }
 
@@ -40,6 +41,7 @@ fn Stance.has_footing(self, building: Building, open_doors: Set<Size>) -> Bool {
 }
 
 // `visited` is in the order that it was walked, so it also says who has been found, and who last.
+// `sleepers` is in the order of the house's beds, and an ordinary night has none.
 pub data Bookmark {
   house: HouseNumber,
   stance: Stance,
@@ -47,9 +49,12 @@ pub data Bookmark {
   visited: List<Size>,
   seconds_searching: F64,
   doors_tried: Set<Size>,
+  sleepers: List<Sleep> = [],
 } where seconds_searching >= 0.0
 
 pub Bookmark is Json
+
+pub fn Bookmark.is_power_cut(self) -> Bool { not @sleepers.is_empty() }
 
 // What's stored may have been written by hand, or by a page whose houses were different.
 pub fn Bookmark.fits(self, building: Building) -> Bool {
@@ -60,6 +65,7 @@ pub fn Bookmark.fits(self, building: Building) -> Bool {
       and (every cell in @visited { cell < building.layout.cells.size })
       and (every door in @open_doors { door < building.doors.size })
       and (every door in @doors_tried { door < building.doors.size })
+      and @sleepers.size == building.beds.size
       and @stance.has_footing(building, @open_doors))
 
   // Nobody carries on in a cell that's cut off from the start, and so from the players.
@@ -74,5 +80,5 @@ pub fn Bookmark.fits(self, building: Building) -> Bool {
     return false
   }
 
-  @stance.has_footing(building, @open_doors)
+  @sleepers.size == building.beds.size and @stance.has_footing(building, @open_doors)
 }

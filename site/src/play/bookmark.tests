@@ -33,6 +33,13 @@ test "a bookmark doesn't fit if it names another house, or a cell or a door that
   expect not fits_at(13, 5.0, 5.0)
 }
 
+test "nor if it has more sleepers than the house has beds, or fewer" {
+  with_a_bed = Building { ..cottage, beds: [12] }
+  expect Bookmark { ..at_the_door, sleepers: [:awake] }.fits(with_a_bed)
+  expect not Bookmark { ..at_the_door, sleepers: [:awake, :awake] }.fits(with_a_bed)
+  expect not at_the_door.fits(with_a_bed)
+}
+
 test "nor if the listener is outdoors, in a wall, in another cell or wedged behind a player" {
   expect not fits_at(7, -40.0, 5.0) and not fits_at(7, 1e308, -1e308)
   expect not fits_at(7, 5.0, 6.01)

@@ -5,7 +5,7 @@ import ../audio/engine { Mix, Source }
 import ../house/building { Building, RoomKind }
 import ../house/space
 import ../music/player { Player }
-import ../neighbors/sleep { Sleep }
+import ../neighbors/slumber { Sleep }
 import ./walker { Walker }
 
 table echo_in(room: RoomKind) -> F64 {

@@ -8,7 +8,7 @@ import ../house/building { Building }
 import ../music/arranger
 import ../music/player { Player }
 import ../neighbors/beds
-import ../neighbors/sleep { Sleep }
+import ../neighbors/slumber { Sleep }
 import ./mixer
 import ./walker { Walker }
 

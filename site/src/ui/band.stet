@@ -60,9 +60,9 @@ task perform {
 // Returns only if the engine can't be started.
 fn play(context: AudioContext) {
   rate = SampleRate.of(context.sample_rate.to_int_clamped()) else return
-  score = @music
+  (score, sleepers) = (@music, night.sleepers.size)
   var (node, kept) =
-    await sound.keep(context, () => Engine(score, rate), Engine.fill, channels: 2) else return
+    await sound.keep(context, () => Engine(score, rate, sleepers: sleepers), Engine.fill, channels: 2) else return
   amplifier = GainNode(context, gain: 0)
   node.connect(amplifier)
   amplifier.connect(context.destination)
@@ -88,6 +88,6 @@ fn play(context: AudioContext) {
 }
 
 fn current_mix(seconds_on_the_roof: F64?) -> Mix {
-  indoors = mixer.indoors(night.house, night.arrivals, night.listener, followed: night.followed)
+  indoors = mixer.indoors(night.house, night.arrivals, night.listener, followed: night.followed, sleepers: night.sleepers)
   mixer.on_the_roof(indoors, seconds_on_the_roof else return indoors)
 }

@@ -12,8 +12,8 @@ import ./blueprint { Sheet }
 // The stairs are to the left of the start, and 4A is two cells on, to the right.
 pub const house = architect.design(12)
 
-pub fn enter(building: Building = house) -> BrowserTab {
-  tab = open_tab("/?house={building.number}")
+pub fn enter(building: Building = house, is_power_cut: Bool = false) -> BrowserTab {
+  tab = open_tab("/?house={building.number}{if is_power_cut { "&power=cut" } else { "" }}")
 
   // A small window and few frames keep the tests quick.
   tab.resize(800, 520)

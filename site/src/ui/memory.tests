@@ -47,7 +47,8 @@ test "after a reload, carrying on gives the same night, and starting again repla
   wait(2s)
   before = all_that_shows(tab)
   tab.reload()
-  expect text_of(tab, ".so-far") == "1 of 5 found. Put on headphones to go back in."
+  expect text_of(tab, ".so-far")
+    == "1 of 5 found on an ordinary night. Put on headphones to go back in."
   expect ways_in(tab) == "Carry on | Start again"
   tab.click("Carry on")
   wait(200ms)

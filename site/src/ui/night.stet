@@ -6,6 +6,8 @@ import ../audio/timbres { Effect }
 import ../house/architect
 import ../house/building { Building, HouseNumber, house_count }
 import ../music/player { Player }
+import ../neighbors/beds
+import ../neighbors/slumber { Sleep }
 import ../play/bookmark { Bookmark, Stance }
 import ../play/notebook { Notebook }
 import ../play/walker { Intent, Walker }
@@ -17,11 +19,15 @@ const stride_meters = 1.1
 
 pub type Phase = street | indoors | roof
 
+// The street's switch. It's for fresh nights, so one that's carried on may be of the other kind.
+pub var wants_power_cut = router.query("power") == "cut"
+
 pub var phase = Phase.street
 pub var house: Building = architect.design(first_number())
 pub var listener = Walker(@house)
 pub var notes = Notebook()
 pub var open_doors = Set<Size>()
+pub var sleepers = List<Sleep>()
 
 // These two stop counting once the whole band has been found.
 pub var seconds_searching = 0.0
@@ -39,6 +45,7 @@ var effects = Set<Effect>()
 var meters_since_footstep = 0.0
 
 live fabric = Fabric.of(@house.layout)
+pub live is_power_cut = not @house.beds.is_empty()
 pub live cell = @listener.cell
 pub live floor = @house.spot(@cell).floor
 pub live arrivals = hearing.listen(@house, @fabric, @open_doors, @cell)
@@ -48,10 +55,17 @@ pub live door_in_reach = @listener.door_in_reach(@house)
 pub live hinted: Player? = if settings.is_ears_only { none } else { @followed }
 
 // The night that can be carried on in this house.
-pub live remembered: Bookmark? = if memory.bookmark is some(it) and it.fits(@house) {
+pub live remembered: Bookmark? = if memory.bookmark is some(it) and it.fits(house_for(it.is_power_cut())) {
   it
 } else {
   none
+}
+
+// Seen from the street, the house has no beds yet.
+live house_with_beds = beds.made_up(@house)
+
+fn house_for(is_power_cut: Bool) -> Building {
+  if is_power_cut { @house_with_beds } else { @house }
 }
 
 // A link can name a house, so that two people can search the same one.
@@ -64,7 +78,21 @@ fn first_number() -> HouseNumber {
   }
 }
 
-fn update_link() { router.replace("?house={@house.number}") }
+fn update_link() {
+  number = @house.number
+  router.replace(if @wants_power_cut { "?house={number}&power=cut" } else { "?house={number}" })
+}
+
+pub fn choose_power_cut(is_wanted: Bool) {
+  @wants_power_cut = is_wanted
+  update_link()
+}
+
+pub fn start_afresh() {
+  @house = house_for(@wants_power_cut)
+  @sleepers = @house.beds.map(_ => Sleep.snoring)
+  go_in()
+}
 
 pub fn go_in() {
   @phase = :indoors
@@ -75,6 +103,8 @@ pub fn go_in() {
 pub fn carry_on() {
   memory.catch_up()
   kept = @remembered else return
+  @house = house_for(kept.is_power_cut())
+  @sleepers = kept.sleepers
   @listener = kept.stance.walker(@house)
   @notes = Notebook.retrace(@house, kept.visited)
   @open_doors = kept.open_doors
@@ -93,6 +123,7 @@ fn so_far() -> Bookmark {
     visited: @notes.visited.keys(),
     seconds_searching: @seconds_searching,
     doors_tried: @doors_tried,
+    sleepers: @sleepers,
   }
 }
 

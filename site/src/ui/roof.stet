@@ -35,8 +35,9 @@ pub view Roof() {
           class="primary"
           autofocus
           on.click={
+            night.choose_power_cut(night.is_power_cut)
             night.choose_another_house()
-            night.go_in()
+            night.start_afresh()
           }
         >
           "Try another house"

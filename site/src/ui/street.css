@@ -18,6 +18,9 @@ text { fill: #37242c; font: 700 24px var(--font-heading); text-anchor: middle }
 .when { color: #f0b95a; font: italic 1.25rem var(--font-heading) }
 .tip { color: #b9bdd6 }
 .so-far { display: flex; align-items: center; gap: 0.6rem }
+.power-cut { display: grid; gap: 0.25rem }
+.power-cut label { justify-self: start; min-height: 1.75rem }
+.power-cut p { color: #b9bdd6; font-size: 0.9rem; line-height: 1.3 }
 .wave { fill: none; opacity: 0 }
 
 @media (prefers-reduced-motion: no-preference) {
@@ -34,7 +37,19 @@ text { fill: #37242c; font: 700 24px var(--font-heading); text-anchor: middle }
   .welcome { max-width: 30rem; margin-bottom: 0; font-size: 1rem }
 }
 
-/* On a phone that's held sideways, someone who has been here before needs the room for the buttons. */
-@media (max-height: 30rem) {
+/* As the window gets shorter, the introduction gives up its room to the switch and the buttons. */
+@media (max-height: 52rem) {
+  .welcome { gap: 0.6rem; margin-block: 0.5rem; font-size: 1rem; line-height: 1.35 }
+}
+
+@media (max-height: 40rem) {
   .welcome:has(.so-far) :is(.about, .tip) { display: none }
+}
+
+@media (max-height: 40rem) and (orientation: landscape) {
+  .outdoors > svg { mask-image: linear-gradient(to right, #0005 30rem, #000 38rem) }
+  .welcome { gap: 0.35rem; max-width: 30rem; margin-inline: 1.5rem; font-size: 0.9rem }
+  .when { font-size: 1rem }
+  h1 { font-size: 2rem }
+  .primary, .row button { min-height: 2.75rem; margin-top: 0.25rem }
 }

@@ -8,7 +8,7 @@ import ./skyline { Skyline }
 
 fn go_in() {
   band.wake()
-  night.go_in()
+  night.start_afresh()
 }
 
 fn carry_on() {
@@ -31,10 +31,13 @@ pub view Street() {
       <p class="tip">
         "Low notes come straight through the floors. High notes have to take the stairs, as you do, so follow those."
       </p>
+      <PowerCut/>
       if night.remembered is some(kept) {
         found = Notebook.retrace(night.house, kept.visited).found.size
+        kind = if kept.is_power_cut() { "in a power cut" } else { "on an ordinary night" }
         <p class="so-far">
-          <Icon name={icons.headphones}/>"{found} of 5 found. Put on headphones to go back in."
+          <Icon name={icons.headphones}/>
+          "{found} of 5 found {kind}. Put on headphones to go back in."
         </p>
         <div class="row">
           <button class="primary" autofocus on.click={carry_on()}>"Carry on"</button>
@@ -48,6 +51,24 @@ pub view Street() {
       <button class="link" on.click={night.choose_another_house()}>"Try another house"</button>
     </div>
   </section>
+}
+
+view PowerCut() {
+  <div class="power-cut">
+    <label>
+      <input
+        type="checkbox"
+        role="switch"
+        aria-describedby="about-power-cut"
+        checked={night.wants_power_cut}
+        on.change={night.choose_power_cut(checked)}
+      />
+      "Power cut"
+    </label>
+    <p id="about-power-cut">
+      "No lamps, no hints, and three neighbors asleep. Shut the players' doors behind you, and keep out where you hear snoring."
+    </p>
+  </div>
 }
 
 // The column and the row of each player's window. They give nothing away about the real rooms.

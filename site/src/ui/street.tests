@@ -1,0 +1,68 @@
+import test_tabs { BrowserTab, css, open_tab }
+import ./driver { enter, reload_and, text_of }
+
+with test_tabs
+
+// What the street says of the night that's stored.
+fn stored_night(tab: BrowserTab) -> Text {
+  tab.reload()
+  text_of(tab, ".so-far").cut('.').0
+}
+
+test "a link turns the switch on, and the address follows the switch" {
+  tab = open_tab("/?house=12&power=cut")
+  expect tab.is_checked("Power cut")
+  tab.click("Power cut")
+  expect tab.address() == "/?house=12"
+  tab.visit("/?house=12&power=on")
+  expect not tab.is_checked("Power cut")
+  tab.click("Power cut")
+  expect tab.address() == "/?house=12&power=cut"
+
+  tab.click("Try another house")
+  expect tab.address() == "/?house={text_of(tab, ".outdoors text")}&power=cut"
+  tab.click("Put on headphones and go in")
+  expect stored_night(tab) == "0 of 5 found in a power cut"
+}
+
+test "with the switch off, a power cut carries on as one, and starts again as an ordinary night" {
+  tab = enter(is_power_cut: true)
+  tab.visit("/?house=12")
+  tab.click("Carry on")
+  expect stored_night(tab) == "0 of 5 found in a power cut"
+  tab.click("Start again")
+  expect stored_night(tab) == "0 of 5 found on an ordinary night"
+}
+
+// The page saved this before there were power cuts. Mina has been found.
+const old_night = `{"bookmark":{"house":12,"stance":{"cell":92,"x":8.9,"y":7.08,"heading":1.5707963267948966},"open_doors":[6],"visited":[0,1,2,92],"seconds_searching":3.9,"doors_tried":[6]},"went_in":"2020-01-01T00:00:00Z"}`
+
+test "a night from before power cuts carries on as an ordinary one, and starts again as a cut" {
+  tab = open_tab("/?house=12&power=cut")
+  tab.store(:local, "night", old_night)
+  reload_and(tab, "Carry on")
+  expect tab.is_visible("1 of 5 found") and tab.count(css(".meters")) == 5
+  expect stored_night(tab) == "1 of 5 found on an ordinary night"
+  tab.click("Start again")
+  expect stored_night(tab) == "0 of 5 found in a power cut"
+}
+
+test "the switch and every way in are wholly on the screen, with nothing scrolled away" {
+  set_time_limit(2m)
+  tab = open_tab("/?house=12&power=cut")
+  (night, controls) = each(("null", 4), (old_night, 5))
+  tab.store(:local, "night", night)
+  for (width, height) in [
+    (667, 375), (844, 390), (390, 700), (360, 700), (800, 520), (1024, 660), (1280, 800),
+    (1280, 840),
+  ] {
+    tab.resize(width, height)
+    tab.reload()
+    expect tab.bounding_box(css(".when")).y >= 0.0
+    boxes = tab.bounding_boxes(css(".power-cut, .power-cut input, .welcome button"))
+    expect boxes.size == controls
+    for box in boxes {
+      expect 0.0 <= box.x <= F64(width) - box.width and 0.0 <= box.y <= F64(height) - box.height
+    }
+  }
+}
