@@ -31,3 +31,7 @@ pub fn Sleep.after(self, micros: Size, is_disturbed: Bool, has_visitor: Bool) ->
   if not is_disturbed { return :snoring }
   :stirring(Count.of(earlier + micros) else return :awake)
 }
+
+pub fn Sleep.left_in_peace(self) -> Sleep {
+  if self == :awake { :awake } else { :snoring }
+}

@@ -61,8 +61,12 @@ task perform {
 fn play(context: AudioContext) {
   rate = SampleRate.of(context.sample_rate.to_int_clamped()) else return
   (score, sleepers) = (@music, night.sleepers.size)
-  var (node, kept) =
-    await sound.keep(context, () => Engine(score, rate, sleepers: sleepers), Engine.fill, channels: 2) else return
+  var (node, kept) = await sound.keep(
+    context,
+    () => Engine(score, rate, sleepers: sleepers),
+    Engine.fill,
+    channels: 2,
+  ) else return
   amplifier = GainNode(context, gain: 0)
   node.connect(amplifier)
   amplifier.connect(context.destination)
@@ -88,6 +92,12 @@ fn play(context: AudioContext) {
 }
 
 fn current_mix(seconds_on_the_roof: F64?) -> Mix {
-  indoors = mixer.indoors(night.house, night.arrivals, night.listener, followed: night.followed, sleepers: night.sleepers)
+  indoors = mixer.indoors(
+    night.house,
+    night.arrivals,
+    night.listener,
+    followed: night.followed,
+    sleepers: night.sleepers,
+  )
   mixer.on_the_roof(indoors, seconds_on_the_roof else return indoors)
 }

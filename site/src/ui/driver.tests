@@ -1,5 +1,7 @@
 // Plays a house as a person would, with the keys, watching the plan to see where it has got to.
 // It faces east all night, except to open a door, so the house has to start that way.
+import json
+import math { pi }
 import test_tabs { BrowserTab, css, open_tab, wait }
 import ../acoustics/routes { Link, Network }
 import ../house/architect
@@ -7,6 +9,7 @@ import ../house/building { Building }
 import ../house/grid { Direction }
 import ../house/space
 import ../music/player { Player }
+import ../play/bookmark { Bookmark, Stance }
 import ./blueprint { Sheet }
 
 // The stairs are to the left of the start, and 4A is two cells on, to the right.
@@ -19,6 +22,30 @@ pub fn enter(building: Building = house, is_power_cut: Bool = false) -> BrowserT
   tab.resize(800, 520)
   tab.set_frame_rate(10)
   tab.click("Put on headphones and go in")
+  wait(200ms)
+  tab
+}
+
+// A power cut in which the listener faces Mina's door. Opening that disturbs only the sleeper in 3A.
+// The other two are in 1E and 2F.
+pub const at_minas_door = Bookmark {
+  house: 12,
+  stance: Stance { cell: 2, x: 9.0, y: 5.0, heading: pi },
+  open_doors: Set(),
+  visited: [0, 1, 2],
+  seconds_searching: 0.0,
+  doors_tried: Set(),
+  sleepers: [:snoring, :snoring, :snoring],
+}
+
+pub const all_but_mina = Bookmark { ..at_minas_door, visited: [0, 279, 168, 213, 259, 1, 2] }
+
+pub fn carry_on_from(night: Bookmark) -> BrowserTab {
+  tab = open_tab("/?house={night.house}")
+  tab.resize(800, 520)
+  tab.set_frame_rate(10)
+  tab.store(:local, "night", `{"went_in":"2020-01-01T00:00:00Z","bookmark":` + json.encode(night) + "}")
+  tab.click("Carry on")
   wait(200ms)
   tab
 }

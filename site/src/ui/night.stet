@@ -7,6 +7,7 @@ import ../house/architect
 import ../house/building { Building, HouseNumber, house_count }
 import ../music/player { Player }
 import ../neighbors/beds
+import ../neighbors/disturbance
 import ../neighbors/slumber { Sleep }
 import ../play/bookmark { Bookmark, Stance }
 import ../play/notebook { Notebook }
@@ -37,6 +38,9 @@ pub var doors_tried = Set<Size>()
 pub var followed: Player? = none
 pub var last_found: Player? = none
 
+// The apartments of those who have just been woken.
+pub var complaints = List<Text>()
+
 // How far each door has swung, from 0 to 1.
 pub var swings = List.filled(@house.doors.size, 0.0)
 
@@ -46,16 +50,21 @@ var meters_since_footstep = 0.0
 
 live fabric = Fabric.of(@house.layout)
 pub live is_power_cut = not @house.beds.is_empty()
+pub live is_dark = @is_power_cut and not @notes.is_complete()
 pub live cell = @listener.cell
 pub live floor = @house.spot(@cell).floor
 pub live arrivals = hearing.listen(@house, @fabric, @open_doors, @cell)
 pub live door_in_reach = @listener.door_in_reach(@house)
 
+live noisy_beds =
+  @house.beds.filter(bed => disturbance.is_disturbed(@house, @fabric, @open_doors, bed))
+
 // The player whose sound is shown as well as heard.
 pub live hinted: Player? = if settings.is_ears_only { none } else { @followed }
 
 // The night that can be carried on in this house.
-pub live remembered: Bookmark? = if memory.bookmark is some(it) and it.fits(house_for(it.is_power_cut())) {
+pub live remembered: Bookmark? = if memory.bookmark is some(it)
+    and it.fits(house_for(it.is_power_cut())) {
   it
 } else {
   none
@@ -129,7 +138,7 @@ fn so_far() -> Bookmark {
 
 fn save() { memory.update(so_far()) }
 
-// This is for walking and time. A door or a discovery is saved as it happens.
+// This is for walking and time. A door, a discovery or a waking is saved as it happens.
 task keep_saving {
   run while @phase != :street
 
@@ -139,7 +148,11 @@ task keep_saving {
   }
 }
 
-pub fn go_to_the_roof() { @phase = :roof }
+pub fn go_to_the_roof() {
+  @phase = :roof
+  complain.stop()
+  @complaints = []
+}
 
 pub fn choose_another_house() {
   @house = architect.design((@house.number + Random.below(house_count - 1)) % house_count + 1)
@@ -160,17 +173,52 @@ pub fn advance(intent: Intent, seconds: F64) {
   @listener.advance(@house, @open_doors, intent, seconds)
   count_footsteps((@listener.feet - before).length())
   swing_doors(seconds)
+  trouble_sleepers(seconds)
   if not @notes.visited.has(@cell) { explore() }
+}
+
+fn trouble_sleepers(seconds: F64) {
+  if not @is_dark { return }
+  micros = Size((seconds * 1e6).round().to_int_clamped())
+  for sleeper, bed in @house.beds {
+    if @sleepers[sleeper] == :awake { continue }
+    @sleepers[sleeper] =
+      @sleepers[sleeper].after(micros, @noisy_beds.has(bed), @house.share_room(@cell, bed))
+    if @sleepers[sleeper] == :awake {
+      complain(@house.room_at(bed).apartment else panic("a bed is in an apartment"))
+      save()
+    }
+  }
+}
+
+// Someone who has been woken bangs on the pipes, and is named on the screen for five seconds.
+action complain(apartment: Text) {
+  overlap if running
+
+  @complaints.push(apartment)
+  for _ in 0..4 {
+    @effects.add(:pipes)
+    await sleep(300ms)
+  }
+
+  await sleep(3800ms)
+  @complaints.retain(other => other != apartment)
 }
 
 fn explore() {
   missing = Player.all.filter(player => not @notes.found.has(player))
+  was_dark = @is_dark
   @notes.visit(@house, @cell)
+  if was_dark and not @is_dark { end_the_power_cut() }
   save()
   newcomer = missing.first_where(player => @notes.found.has(player)) else return
   @last_found = newcomer
   if @followed == newcomer { @followed = none }
   greet()
+}
+
+fn end_the_power_cut() {
+  @sleepers = @sleepers.map(sleeper => sleeper.left_in_peace())
 }
 
 // The player who was found last is named on the screen for as long as this runs.
@@ -216,6 +264,8 @@ pub fn use_door() {
     if not @notes.is_complete() { @doors_tried.add(door) }
   }
 
+  // A door that's shut for less than a frame is still a break.
+  trouble_sleepers(0.0)
   save()
 }
 

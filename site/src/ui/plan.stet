@@ -8,6 +8,7 @@ import ./band
 import ./blueprint { Sheet }
 import ./controls
 import ./night
+import ./warnings { Warnings }
 
 // The plan shows the routes from one player, but never from one who hasn't been found.
 live traced: Player? = if night.followed is some(player) and night.notes.found.has(player) {
@@ -47,6 +48,7 @@ pub view LargePlan(on.close) {
     on.pointerup={band.wake()}
   >
     <Plan sheet={@sheet}/>
+    if night.is_power_cut { <div class="over-legend"><Warnings/></div> }
     <button on.click={on.close()}>"Close"</button>
   </dialog.Dialog>
 }

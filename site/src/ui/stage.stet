@@ -10,6 +10,7 @@ import ./band
 import ./controls
 import ./night
 import ./readout { Readout }
+import ./warnings { Warnings }
 
 const eye_height = 1.55
 
@@ -70,6 +71,7 @@ pub view Stage() {
         <Tips/>
       }
       <Greeting/>
+      if night.is_power_cut { <Warnings/> }
     </header>
     if night.notes.is_complete() {
       <button class="primary encore" on.click={night.go_to_the_roof()}>

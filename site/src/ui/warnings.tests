@@ -1,0 +1,94 @@
+import test_tabs { BrowserTab, becomes_true, css, wait }
+import ../play/bookmark { Bookmark, Stance }
+import ./driver { all_but_mina, at_minas_door, carry_on_from, hold, place, reload_and, text_of }
+
+with test_tabs
+
+const stirring = "Someone is stirring. Shut a door"
+
+fn warnings(tab: BrowserTab) -> Text { text_of(tab, ".stage .warnings p") }
+
+test "seven seconds twice wake nobody, but eight do, even under the large plan" {
+  set_time_limit(5m)
+  tab = carry_on_from(at_minas_door)
+  for _ in 0..2 {
+    tab.press("e")
+    wait(7s)
+    expect warnings(tab) == stirring
+    tab.press("e")
+    expect warnings(tab) == ""
+  }
+
+  tab.press("e")
+  tab.click("Show the plan")
+  wait(7800ms)
+  expect text_of(tab, "dialog .warnings p") == stirring
+  wait(300ms)
+  expect text_of(tab, "dialog .warnings p") == "You woke 3A"
+  tab.press("escape")
+  expect warnings(tab) == "You woke 3A"
+  wait(5s)
+  for _ in 0..2 { tab.press("e") }
+  expect warnings(tab) == "" and tab.count(css(".doorway.open")) == 1
+}
+
+test "Volume, and who's being listened for, make no difference to a sleeper" {
+  tab = carry_on_from(at_minas_door)
+  tab.press("2")
+  tab.type("Volume", "100")
+  wait(200ms)
+  expect warnings(tab) == ""
+  tab.press("1")
+  tab.type("Volume", "0")
+  tab.click("Open the door")
+  expect warnings(tab) == stirring
+}
+
+test "if one door wakes two neighbors, both are named" {
+  set_time_limit(5m)
+  tab = carry_on_from(Bookmark { ..at_minas_door, open_doors: Set<Size>.of([23]) })
+  expect warnings(tab) == stirring
+  wait(8s)
+  expect warnings(tab) == "You woke 3A | You woke 2F"
+}
+
+test "walking into a sleeper's room wakes them at once, which is kept at once, and only once" {
+  set_time_limit(5m)
+  stance = Stance { ..at_minas_door.stance, cell: 21, x: 3.0 }
+  tab = carry_on_from(Bookmark { ..at_minas_door, stance })
+  tab.press("e")
+  tab.key_down("w")
+  expect becomes_true(1s, () => place(tab) == "Apartment 3A, parlor")
+  expect warnings(tab) == "You woke 3A"
+  tab.key_up("w")
+  reload_and(tab, "Carry on")
+  expect place(tab) == "Apartment 3A, parlor" and warnings(tab) == ""
+}
+
+test "a reload keeps who's awake and each count, which doesn't run on the street" {
+  set_time_limit(5m)
+  tab = carry_on_from(Bookmark { ..at_minas_door, sleepers: [:snoring, :awake, :snoring] })
+  tab.press("e")
+  wait(6s)
+  tab.reload()
+  wait(1m)
+  tab.visit("/?house=12")
+  expect tab.has_text(css(".so-far"), "in a power cut")
+  tab.click("Carry on")
+  wait(2s)
+  expect warnings(tab) == stirring
+  wait(1s)
+  expect warnings(tab) == "You woke 3A"
+  expect (tab.stored(:local, "night") else "").contains(`["awake","awake","snoring"]`)
+}
+
+test "once the fifth player is found, nobody stirs or wakes" {
+  set_time_limit(5m)
+  tab = carry_on_from(all_but_mina)
+  tab.press("e")
+  wait(4500ms)
+  expect warnings(tab) == stirring
+  hold(tab, "w", 500ms)
+  expect tab.is_visible("5 of 5 found")
+  always(() => warnings(tab) == "", () => wait(9s))
+}
