@@ -30,6 +30,7 @@ pub data Building {
     and every bed in beds { bed < layout.cells.size }
 
 pub fn Building.cell_ids(self) -> List<Size> { List.filled_by(@layout.cells.size, id => Size(id)) }
+pub fn Building.door_ids(self) -> List<Size> { List.filled_by(@doors.size, id => Size(id)) }
 pub fn Building.seat(self, player: Player) -> Size { @seats[Int(player)] }
 pub fn Building.spot(self, cell: Size) -> Spot { @layout.cells[cell].spot }
 pub fn Building.center(self, cell: Size) -> Point { space.center(@layout.cells[cell]) }

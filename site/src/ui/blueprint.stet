@@ -4,6 +4,7 @@ import ../house/grid { Direction }
 import ../house/layout { Cell }
 import ../house/space { Point }
 import ../music/player { Player }
+import ../play/chart { Chart }
 import ../scene/shapes { Wall }
 
 // The wide sheet has the lower two floors to the right of the upper two.
@@ -52,24 +53,16 @@ fn Sheet.square(self, cell: Cell) -> Text {
   ) + "Z"
 }
 
-pub fn Sheet.halls(self, building: Building) -> Text {
-  building.layout.cells
-    .filter(cell => building.rooms[cell.room].apartment is none)
-    .map(cell => @square(cell))
-    .join("")
+pub fn Sheet.halls(self, building: Building, cells: [Size]) -> Text {
+  @squares(building, cells.filter(id => building.room_at(id).apartment is none))
 }
 
-// A room is lit as a whole once it's been entered, and a hall only where it's been walked.
 pub fn Sheet.explored(self, building: Building, visited: Set<Size>) -> Text {
-  var path = ""
-  for id, cell in building.layout.cells {
-    is_private = building.room_at(id).apartment is not none
-    if visited.has(id) or (is_private and visited.any(other => building.share_room(id, other))) {
-      path.add(@square(cell))
-    }
-  }
+  @squares(building, Chart.explored(building, visited).cells)
+}
 
-  path
+fn Sheet.squares(self, building: Building, cells: [Size]) -> Text {
+  cells.map(id => @square(building.layout.cells[id])).join("")
 }
 
 // A line beside one side of a cell, which reaches `half` meters each way from its middle.
@@ -78,20 +71,22 @@ fn Sheet.along(self, cell: Cell, side: Direction, half: F64, out: F64 = 0.0) -> 
   @line([wall.at(-half, 0.0), wall.at(half, 0.0)], cell.spot.floor)
 }
 
-pub fn Sheet.walls(self, building: Building) -> Text {
+pub fn Sheet.walls(self, building: Building, cells: [Size]) -> Text {
   var path = ""
-  for id, cell in building.layout.cells {
+  for id in cells {
     for side in Direction.all {
       is_open = building.layout.exit(id, side) is some(exit) and exit.door is none
-      if not is_open { path.add(@along(cell, side, 1.0)) }
+      if not is_open { path.add(@along(building.layout.cells[id], side, 1.0)) }
     }
   }
 
   path
 }
 
-pub fn Sheet.treads(self, building: Building) -> Text {
-  flights = building.layout.cells.filter(cell => cell.ground is :lower_flight(_) | :upper_flight(_))
+pub fn Sheet.treads(self, building: Building, cells: [Size]) -> Text {
+  flights = cells
+    .map(id => building.layout.cells[id])
+    .filter(cell => cell.ground is :lower_flight(_) | :upper_flight(_))
 
   // The flight that leads down from a floor is drawn on that floor too.
   heads = flights

@@ -13,8 +13,8 @@ test "a hall is lit only where it's been walked, and a room as a whole" {
 
 // Thirteen cells have 52 sides, and eleven openings take two each.
 test "every side that isn't open has a wall" {
-  expect pieces(Sheet.tall.walls(cottage)) == 30
-  expect Sheet.tall.walls(cottage).contains("M95.6 521.2L72.4 521.2")
+  expect pieces(Sheet.tall.walls(cottage, cottage.cell_ids())) == 30
+  expect Sheet.tall.walls(cottage, cottage.cell_ids()).contains("M95.6 521.2L72.4 521.2")
 }
 
 test "the wide sheet has floors 4 and 3 on the left, and 2 and 1 on the right" {
@@ -59,4 +59,31 @@ test "in every house, whoever has been found has a mark and a name, and none cov
       check_pins(sheet, house, Player.all.filter(player => ((bits >> Int(player)) & 1) == 1))
     }
   }
+}
+
+fn all_lines(house: Building, visited: [Size]) -> List<Text> {
+  (sheet, known) = (Sheet.tall, Chart.explored(house, Set.of(visited)))
+  [
+    sheet.halls(house, known.cells),
+    sheet.walls(house, known.cells),
+    sheet.treads(house, known.cells),
+  ]
+    + [sheet.explored(house, Set.of(visited))]
+    + known.doors.map(door => sheet.door(house, door))
+}
+
+test "what's explored is drawn alike in two houses that differ only where nobody has been" (
+  places: List<u8>,
+) {
+  // This one has a bedroom behind the parlor, with the band and a sleeper in it.
+  var larger = copy cottage
+  larger.rooms.push(building.Room { kind: :bedroom, apartment: "1A" })
+  bedroom =
+    larger.layout.dig(9, :east, Cell { spot: cottage.spot(9).toward(:east), room: 4 }, door: 1)
+  larger.doors.push(building.Door { cell: bedroom, side: :west })
+  larger = Building { ..larger, seats: [bedroom; 5], beds: [bedroom] }
+
+  visited = places.map(place => Size(place % 13))
+  is_alike = all_lines(cottage, visited) == all_lines(larger, visited)
+  expect is_alike == not (visited.has(8) or visited.has(9))
 }

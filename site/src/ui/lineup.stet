@@ -2,7 +2,6 @@
 import ../music/player { Player }
 import ../scene/figures
 import ./night
-import ./settings
 
 // A meter is empty at this loss, in tenths of a decibel.
 const faintest = 600
@@ -32,7 +31,7 @@ view Card(player: Player) {
         "Not found"
       }
     </small>
-    if not settings.is_ears_only { <Meters player={player}/> }
+    if night.shows_hints { <Meters player={player}/> }
   </button>
 }
 

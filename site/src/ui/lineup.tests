@@ -2,7 +2,9 @@ import test_tabs { BrowserTab, css, open_tab, wait }
 import ../acoustics/hearing
 import ../acoustics/transmission { Fabric }
 import ../house/architect
-import ./driver { directions, enter, hold, house, place, step, text_of, walk_to_room }
+import ./driver {
+  all_but_mina, carry_on_from, directions, enter, hold, house, place, step, text_of, walk_to_room,
+}
 
 with test_tabs
 
@@ -97,4 +99,17 @@ test "Ears only hides the meters and the readout" {
   expect tab.count(css(".readout, .meters")) == 6
   tab.click("Ears only")
   expect tab.count(css(".readout, .meters")) == 0
+}
+
+test "a power cut has no meters or readout until it's over, and then has them as Ears only says" {
+  set_time_limit(2m)
+  (is_ears_only, hints) = each((false, 6), (true, 0))
+  tab = carry_on_from(all_but_mina)
+  if is_ears_only { tab.click("Ears only") }
+  tab.press("1")
+  expect text_of(tab, "[aria-pressed=true] strong") == "Double bass"
+  expect tab.count(css(".readout, .meters")) == 0 and tab.is_checked("Ears only") == is_ears_only
+  tab.press("e")
+  hold(tab, "w", 500ms)
+  expect tab.count(css(".readout, .meters")) == hints
 }

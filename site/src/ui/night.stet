@@ -59,8 +59,10 @@ pub live door_in_reach = @listener.door_in_reach(@house)
 live noisy_beds =
   @house.beds.filter(bed => disturbance.is_disturbed(@house, @fabric, @open_doors, bed))
 
+pub live shows_hints = not settings.is_ears_only and not @is_dark
+
 // The player whose sound is shown as well as heard.
-pub live hinted: Player? = if settings.is_ears_only { none } else { @followed }
+pub live hinted: Player? = if @shows_hints { @followed } else { none }
 
 // The night that can be carried on in this house.
 pub live remembered: Bookmark? = if memory.bookmark is some(it)

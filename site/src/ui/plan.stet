@@ -4,6 +4,7 @@ import ../acoustics/transmission { Band }
 import ../house/grid
 import ../house/space
 import ../music/player { Player }
+import ../play/chart { Chart }
 import ./band
 import ./blueprint { Sheet }
 import ./controls
@@ -11,10 +12,18 @@ import ./night
 import ./warnings { Warnings }
 
 // The plan shows the routes from one player, but never from one who hasn't been found.
-live traced: Player? = if night.followed is some(player) and night.notes.found.has(player) {
+live traced: Player? = if night.is_dark {
+  none
+} else if night.followed is some(player) and night.notes.found.has(player) {
   player
 } else {
   night.last_found
+}
+
+live known = if night.is_dark {
+  Chart.explored(night.house, night.notes.visited)
+} else {
+  Chart.whole(night.house)
 }
 
 // The legend and the button take about this many pixels from the plan's height.
@@ -61,6 +70,9 @@ pub view Plan(sheet: Sheet) {
     aria-label="A plan of the four floors"
   >
     <Floors sheet={sheet}/>
+    if not night.is_dark {
+      for bed in night.house.beds { <Bed at={sheet.mark_of(night.house, bed)}/> }
+    }
     if @traced is some(player) { <Routes sheet={sheet} player={player}/> }
     for pin in sheet.pins(night.house, night.notes.found) { <Pin pin={pin}/> }
     <You sheet={sheet}/>
@@ -98,16 +110,23 @@ view Floors(sheet: Sheet) {
       "{floor + 1}"
     </text>
   }
-  <path class="halls" d={sheet.halls(night.house)}/>
+  <path class="halls" d={sheet.halls(night.house, @known.cells)}/>
   <path class="explored" d={sheet.explored(night.house, night.notes.visited)}/>
-  <path class="walls" d={sheet.walls(night.house) + sheet.treads(night.house)}/>
-  for door in 0..night.house.doors.size {
+  <path
+    class="walls"
+    d={sheet.walls(night.house, @known.cells) + sheet.treads(night.house, @known.cells)}
+  />
+  for door in @known.doors {
     <path
       class="doorway"
       class.open={night.open_doors.has(door)}
       d={sheet.door(night.house, door)}
     />
   }
+}
+
+view Bed(at: blueprint.Mark) {
+  <path class="bed" d="M{at.text()}m-8 5v-11h2v6h1v-3h3v3h1v-4h6q3 0 3 3v6h-2v-2h-12v2z"/>
 }
 
 view Pin(pin: blueprint.Pin) {

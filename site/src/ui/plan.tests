@@ -1,6 +1,9 @@
 import test_tabs { BrowserTab, css, wait }
 import ../house/architect
-import ./driver { enter, find_everyone, hold, house, place, text_of, walk_to_room, you }
+import ./driver {
+  all_but_mina, carry_on_from, enter, find_everyone, hold, house, place, reload_and, text_of,
+  walk_to_room, you,
+}
 
 with test_tabs
 
@@ -110,4 +113,44 @@ test "at 1280 by 800 the plan is beside the picture, and has no button" {
   plan = tab.bounding_box(css(".plan"))
   expect plan.width > 312.0 and plan.height > 620.0
   expect not plan.overlaps(tab.bounding_box(css("canvas")))
+}
+
+fn lines_of(tab: BrowserTab) -> List<Text> {
+  [".halls", ".explored", ".walls"].map(path => tab.attribute(css(path), "d") else "")
+}
+
+test "in a power cut, the plan has only what's been walked or entered, even after a reload" {
+  set_time_limit(2m)
+  tab = enter(is_power_cut: true)
+  tab.press("2")
+  square = "M101.2 44.8L124.4 44.8L118.8 59.2L95.6 59.2Z"
+  expect lines_of(tab) == [square, square, "M118.8 59.2L95.6 59.2"]
+  expect tab.count(css(".doorway, .pin, .route, .bed")) == 0
+
+  // That's three cells of hall, with five walls, and a kitchen of four cells, with two doors.
+  _ = walk_to_room(tab, 0, house.seat(:drums))
+  drawn = lines_of(tab)
+  expect drawn.map(path => path.bytes.count(letter => letter == 'M')) == [3, 7, 5 + 8]
+  reload_and(tab, "Carry on")
+  expect lines_of(tab) == drawn
+  tab.click("Show the plan")
+  expect tab.count(css(".doorway")) == 2 and text_of(tab, ".pin") == "Drums"
+  expect tab.count(css(".route, .bed")) == 0
+}
+
+test "the fifth player brings back the whole plan, with three beds that an ordinary night lacks" {
+  set_time_limit(2m)
+  ordinary = enter()
+  whole = lines_of(ordinary)
+  expect ordinary.count(css(".bed")) == 0
+  ordinary.close()
+
+  tab = carry_on_from(all_but_mina)
+  tab.press("e")
+  hold(tab, "w", 500ms)
+  expect lines_of(tab)[0] == whole[0] and lines_of(tab)[2] == whole[2]
+  expect tab.count(css(".doorway")) == 50 and tab.count(css(".plan .route")) == 3
+
+  // The bed in 3A is at 5 m east and 11 m south.
+  expect tab.count(css(".bed")) == 3 and tab.count(css(".bed[d^='M93.2 249.2']")) == 1
 }
