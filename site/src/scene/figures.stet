@@ -1,4 +1,4 @@
-// The five players. They all move to one count of beats.
+// The five players, who all move to one count of beats, and the neighbors.
 import math { pi, tau }
 import ../music/player { Player }
 import ./sketch { Shape, disc, line, oval, solid }
@@ -234,5 +234,49 @@ fn saxophone(x: F64, y: F64) -> List<Shape> {
     ),
     line("#ffdc84", 4.5, "M{x + 20.0} {y + 45.0}l18 10"),
     line(shirt, 2.2, "M{x + 10.0} {y + 24.0}v0.1m-0.5 12v0.1m-0.5 6v0.1m-0.5 6v0.1m-0.5 12v0.1"),
+  ]
+}
+
+// These stand on the floor at a player's feet.
+pub fn candles() -> List<Shape> {
+  [(-58.0, -16.0), (44.0, -20.0), (56.0, -12.0)].flat_map(((x, top)) => [
+    disc("#ffb95e22", x, top - 5.0, 16.0),
+    disc("#ffc97844", x, top - 5.0, 8.0),
+    solid(shirt, "M{x - 2.5} 4V{top}h5V4z"),
+    oval("#fff3c4", x, top - 5.0, 2.0, 4.5),
+  ].list())
+}
+
+const neighbors_skin: Literal = "#d9a47f"
+const nightshirt: Literal = "#a9bfd6"
+
+// A neighbor is drawn upward from the pillow.
+pub fn sleeping_neighbor() -> List<Shape> {
+  [
+    oval(nightshirt, 0.0, -3.0, 17.0, 6.0),
+    oval(neighbors_skin, 0.0, -16.0, 10.5, 12.0),
+    line(ink, 0.9, "M-6.5 -17q2 2 4 0m5 0q2 2 4 0"),
+    oval(ink, 0.0, -9.0, 2.0, 2.4),
+  ] + nightcap(-16.0)
+}
+
+// They sit up and scowl, with their arms folded.
+pub fn woken_neighbor() -> List<Shape> {
+  [
+    line(neighbors_skin, 8.0, "M0 -66v17"),
+    solid(nightshirt, "M-20 -48q20 -8 40 0L18 0h-36z"),
+    line("#8aa2bd", 9.0, "M-19 -44L-22 -22L12 -27M19 -44L22 -22L-12 -22"),
+    oval(neighbors_skin, 0.0, -66.0, 10.5, 12.5),
+    line(shirt, 5.0, "M-4.5 -65h0.1m8.9 0h0.1"),
+    line(ink, 2.4, "M-4.5 -65h0.1m8.9 0h0.1"),
+    line(ink, 1.1, "M-8 -70l6 2.5M8 -70l-6 2.5M-3 -58q3 -2.5 6 0"),
+  ] + nightcap(-67.0)
+}
+
+fn nightcap(y: F64) -> List<Shape> {
+  [
+    solid("#5f7fb0", "M-10 {y - 6.0}q2 -18 16 -14q10 3 14 16q-6 -8 -10 -7v5z"),
+    line(shirt, 3.0, "M-9.5 {y - 6.5}h19"),
+    disc(shirt, 20.0, y - 3.0, 3.0),
   ]
 }

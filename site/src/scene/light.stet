@@ -28,6 +28,8 @@ pub fn lamp(at: Point, brightness: F64) -> Light {
   Light { at, color: hex(0xffc582) * brightness, reach: 2.1 }
 }
 
+pub fn candles(at: Point) -> Light { Light { at, color: hex(0xff9f4d), reach: 2.1 } }
+
 pub fn moon(at: Point) -> Light { Light { at, color: hex(0x5f86d6) * 0.55, reach: 1.8 } }
 
 pub fn Light.on(self, point: Point) -> Color {
@@ -36,8 +38,21 @@ pub fn Light.on(self, point: Point) -> Color {
   @color / (spread * spread)
 }
 
-pub fn total_on(lights: [Light], point: Point) -> Color {
+// In the dark, everything fades to black between these distances from the listener, in meters.
+const clear_sight = 2.0
+const furthest_sight = 3.15
+
+// `fades_from` is where the listener is, if it's dark.
+pub data Lighting { lights: List<Light>, fades_from: Point? = none }
+
+// How well a point shows, from 0 to 1.
+pub fn Lighting.visibility(self, point: Point) -> F64 {
+  distance = (point - (@fades_from else return 1.0)).flat().length()
+  ((furthest_sight - distance) / (furthest_sight - clear_sight)).clamp(0.0, 1.0)
+}
+
+pub fn Lighting.on(self, point: Point) -> Color {
   var total = night
-  for light in lights { total = total + light.on(point) }
-  total
+  for light in @lights { total = total + light.on(point) }
+  total * @visibility(point)
 }

@@ -106,6 +106,13 @@ fn bed(wall: Wall, half: F64, depth: F64, blanket: Color) -> List<Face> {
     + wall.moved_out(0.12).box(enamel, rect(-half + 0.05, -half + 0.4, 0.52, 0.62), depth - 0.24)
 }
 
+// The blanket is heaped over whoever is in it.
+pub fn occupied_bed(wall: Wall) -> List<Face> {
+  blanket = hex(0x5d6ca8)
+  bed(wall, Piece.bed.width / 2.0, Piece.bed.depth, blanket)
+    + wall.moved_out(0.16).box(blanket * 1.1, rect(-0.42, 0.78, 0.52, 0.67), 0.48)
+}
+
 fn dresser(wall: Wall, half: F64, depth: F64) -> List<Face> {
   drawers = [0.1, 0.38, 0.66].map(bottom => rect(-half + 0.06, half - 0.06, bottom, bottom + 0.24))
   mirror = [

@@ -47,6 +47,12 @@ fn faces_of(building: Building, id: Size, edit rng: Rng) -> List<Face> {
 
 fn furnishings(building: Building, id: Size, edit rng: Rng) -> List<Face> {
   cell = building.layout.cells[id]
+  if building.beds.has(id) {
+    // This uses up the numbers that the usual piece would, so the rest of the house looks the same.
+    _ = furnishings(Building { ..building, beds: [] }, id, edit rng)
+    return props.occupied_bed(bedside_wall(building, id))
+  }
+
   if furniture.in_cell(building, id) is some(placed) {
     return props.faces_of(placed.piece, Wall.of(cell, placed.side), edit rng)
   }
@@ -54,6 +60,15 @@ fn furnishings(building: Building, id: Size, edit rng: Rng) -> List<Face> {
   if cell.ground != :level or rng.chance(0.6) { return [] }
   side = rng.choice(building.bare_walls(id)) else return []
   props.picture(Wall.of(cell, side), edit rng)
+}
+
+fn bedside_wall(building: Building, bed: Size) -> Wall {
+  placed = furniture.in_cell(building, bed) else panic("a bed is furniture")
+  Wall.of(building.layout.cells[bed], placed.side)
+}
+
+pub fn pillow(building: Building, bed: Size) -> Point {
+  bedside_wall(building, bed).at(-0.58, 0.58, out: 0.4)
 }
 
 fn wall_faces(building: Building, id: Size, side: Direction) -> List<Face> {

@@ -1,16 +1,15 @@
-// Paints the things that aren't polygons: signs, players, lamps and traces of sound.
+// Paints the things that aren't polygons: signs, people, lamps and traces of sound.
 import browser
 import math { tau }
 import ../house/space { Point }
-import ../music/player { Player }
 import ./camera { Camera }
-import ./figures
-import ./light { Light }
+import ./light { Lighting }
 import ./scenery { Sign }
+import ./sketch { Shape }
 import ./surfaces
 import ./traces { Trace }
 
-pub fn paint_sign(pen: CanvasRenderingContext2D, lens: Camera, lights: [Light], sign: Sign) {
+pub fn paint_sign(pen: CanvasRenderingContext2D, lens: Camera, lighting: Lighting, sign: Sign) {
   middle = sign.wall.at(0.0, surfaces.door_height + 0.22)
   if (lens.eye - middle).dot(sign.wall.out) <= 0.0 { return }
   left = lens.pixel(middle - sign.wall.across * 0.1) else return
@@ -28,36 +27,45 @@ pub fn paint_sign(pen: CanvasRenderingContext2D, lens: Camera, lights: [Light], 
   )
   pen.font = "bold 24px Georgia, serif"
   pen.text_align = :center
-  pen.fill_style = light.hex(0xffe2a0).under(light.total_on(lights, middle) * 1.3).css()
+  pen.fill_style = light.hex(0xffe2a0).under(lighting.on(middle) * 1.3).css()
   pen.fill_text(sign.text, 10, 0)
   pen.restore()
 }
 
-// A player is a flat drawing that always faces the listener.
-pub fn paint_player(
+// A person is a flat drawing that always faces the listener.
+pub fn paint_figure(
   pen: CanvasRenderingContext2D,
   lens: Camera,
-  player: Player,
+  lighting: Lighting,
+  figure: [Shape],
   feet: Point,
-  beats: F64,
 ) {
   at = lens.pixel(feet) else return
+  visibility = lighting.visibility(feet)
+  if visibility == 0.0 { return }
   pen.save()
   pen.transform(at.scale / 100.0, 0, 0, at.scale / 100.0, at.x, at.y)
   pen.line_cap = :round
   pen.line_join = :round
-  for shape in figures.figure(player, beats) {
-    if shape.width is some(width) {
-      pen.stroke_style = shape.color
-      pen.line_width = width
-      pen.stroke(Path2D(shape.path))
-    } else {
-      pen.fill_style = shape.color
-      pen.fill(Path2D(shape.path))
-    }
+  for shape in figure {
+    // With black under it, a faint shape looks dim, and can't be seen through.
+    if visibility < 1.0 { paint_shape(pen, Shape { ..shape, color: "#000" }, 1.0) }
+    paint_shape(pen, shape, visibility)
   }
 
   pen.restore()
+}
+
+fn paint_shape(pen: CanvasRenderingContext2D, shape: Shape, opacity: F64) {
+  pen.global_alpha = opacity
+  if shape.width is some(width) {
+    pen.stroke_style = shape.color
+    pen.line_width = width
+    pen.stroke(Path2D(shape.path))
+  } else {
+    pen.fill_style = shape.color
+    pen.fill(Path2D(shape.path))
+  }
 }
 
 pub fn paint_lamp(pen: CanvasRenderingContext2D, lens: Camera, bulb: Point) {

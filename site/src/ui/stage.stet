@@ -57,6 +57,9 @@ fn shot(width: F64, height: F64) -> Shot {
     swings: night.swings,
     beats: band.beats,
     traces: hinted.flat_map(arrival => traces.of(night.house, arrival, band.beats)),
+    is_dark: night.is_dark,
+    found: night.notes.found,
+    sleepers: night.sleepers,
   }
 }
 
