@@ -85,9 +85,10 @@ woken.
   again**. A night that was saved before there were power cuts is an ordinary one.
 - Time doesn't run on the street or while the page is closed, and nor do the sleepers' counts. A
   finished night carries on indoors, with its result unchanged.
-- Each house's best power cut is shown on its street and its roof. The bests are stored apart from
-  the night, so neither is lost with the other, and any tab can set one. The roof calls a best new
-  for the night that set it, until another beats it.
+- Each house's best power cut is shown on its street, and on its roof after a power cut. An ordinary
+  night's roof stays as it was. The roof calls a best new for the night that set it, until another
+  beats it.
+- The bests are stored apart from the night, so neither is lost with the other. Any tab can set one.
 - Looking at another house from the street forgets nothing. Going into it, or starting again,
   replaces the night.
 - Volume and Ears only are remembered, for all houses alike.

@@ -50,6 +50,7 @@ pub data Bookmark {
   seconds_searching: F64,
   doors_tried: Set<Size>,
   sleepers: List<Sleep> = [],
+  has_set_best: Bool = false,
 } where seconds_searching >= 0.0
 
 pub Bookmark is Json

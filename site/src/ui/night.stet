@@ -9,6 +9,7 @@ import ../music/player { Player }
 import ../neighbors/beds
 import ../neighbors/disturbance
 import ../neighbors/slumber { Sleep }
+import ../play/bests { Outcome }
 import ../play/bookmark { Bookmark, Stance }
 import ../play/notebook { Notebook }
 import ../play/walker { Intent, Walker }
@@ -33,6 +34,8 @@ pub var sleepers = List<Sleep>()
 // These two stop counting once the whole band has been found.
 pub var seconds_searching = 0.0
 pub var doors_tried = Set<Size>()
+
+var has_set_best = false
 
 // The player whom the listener is listening for, and the one whom they found last.
 pub var followed: Player? = none
@@ -63,6 +66,16 @@ pub live shows_hints = not settings.is_ears_only and not @is_dark
 
 // The player whose sound is shown as well as heard.
 pub live hinted: Player? = if @shows_hints { @followed } else { none }
+
+pub live outcome = Outcome {
+  woken: @sleepers.count(sleeper => sleeper == :awake),
+  seconds: @seconds_searching.to_int_clamped(),
+}
+
+pub live best = memory.best_in(@house.number)
+
+// It's no longer new once another tab has beaten it.
+pub live is_best_new = @has_set_best and @best == @outcome
 
 // The night that can be carried on in this house.
 pub live remembered: Bookmark? = if memory.bookmark is some(it)
@@ -122,6 +135,7 @@ pub fn carry_on() {
   for door in @open_doors { @swings[door] = 1.0 }
   @seconds_searching = kept.seconds_searching
   @doors_tried = kept.doors_tried
+  @has_set_best = kept.has_set_best
   @last_found = @notes.found.keys().last()
   go_in()
 }
@@ -135,6 +149,7 @@ fn so_far() -> Bookmark {
     seconds_searching: @seconds_searching,
     doors_tried: @doors_tried,
     sleepers: @sleepers,
+    has_set_best: @has_set_best,
   }
 }
 
@@ -164,6 +179,7 @@ pub fn choose_another_house() {
   @swings = List.filled(@house.doors.size, 0.0)
   @seconds_searching = 0.0
   @doors_tried = Set()
+  @has_set_best = false
   @followed = none
   @last_found = none
   update_link()
@@ -221,6 +237,7 @@ fn explore() {
 
 fn end_the_power_cut() {
   @sleepers = @sleepers.map(sleeper => sleeper.left_in_peace())
+  @has_set_best = memory.offer_best(@house.number, @outcome)
 }
 
 // The player who was found last is named on the screen for as long as this runs.

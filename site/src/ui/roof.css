@@ -16,3 +16,8 @@ circle { fill: #ffe3a6; stroke: #ffc9782e; stroke-width: 16 }
 
 .row { justify-content: center }
 .volume { padding: 0.4rem 1.25rem; border-radius: 2rem; background: #0d0c12d9; font-size: 1rem }
+
+/* A power cut's two extra lines would push the buttons down over the band. */
+@media (max-height: 45rem) {
+  .ending.long { gap: 0.3rem; margin-top: 4vh; font-size: 1rem }
+}

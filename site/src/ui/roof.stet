@@ -3,16 +3,13 @@ import ../music/player { Player }
 import ./band
 import ./lineup { Figure }
 import ./night
+import ./results { Best, clock_text, woken_text }
 import ./skyline { Skyline }
 import ./volume { Volume }
 
-fn clock_text(seconds: Int) -> Text { "{seconds / 60}:{(seconds % 60).zero_pad(2)}" }
-
-expect clock_text(605) == "10:05"
-
 pub view Roof() {
   doors = night.doors_tried.size.with_noun("door", "doors")
-  time = clock_text(night.seconds_searching.to_int_clamped())
+  time = clock_text(night.outcome.seconds)
 
   <section class="outdoors">
     <svg
@@ -25,11 +22,15 @@ pub view Roof() {
       <Terrace/>
       <Players/>
     </svg>
-    <div class="ending">
+    <div class="ending" class.long={night.is_power_cut}>
       <h1>"All together now"</h1>
       <p>
         "You found the band at {night.house.number} Cadence Street in {time}, and opened {doors}."
       </p>
+      if night.is_power_cut {
+        <p>"It was a power cut, with {woken_text(night.outcome.woken)}."</p>
+        <Best/>
+      }
       <div class="row">
         <button
           class="primary"

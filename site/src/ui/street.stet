@@ -4,6 +4,7 @@ import ../music/player { Player }
 import ../play/notebook { Notebook }
 import ./band
 import ./night
+import ./results { Best }
 import ./skyline { Skyline }
 
 fn go_in() {
@@ -32,6 +33,7 @@ pub view Street() {
         "Low notes come straight through the floors. High notes have to take the stairs, as you do, so follow those."
       </p>
       <PowerCut/>
+      <Best/>
       if night.remembered is some(kept) {
         found = Notebook.retrace(night.house, kept.visited).found.size
         kind = if kept.is_power_cut() { "in a power cut" } else { "on an ordinary night" }

@@ -52,6 +52,8 @@ test "the switch and every way in are wholly on the screen, with nothing scrolle
   tab = open_tab("/?house=12&power=cut")
   (night, controls) = each(("null", 4), (old_night, 5))
   tab.store(:local, "night", night)
+  tab.store(:local, "bests", `{"houses":[[12,{"woken":2,"seconds":6000}]]}`)
+  expect tab.count(css(".best")) == 1
   for (width, height) in [
     (667, 375), (844, 390), (390, 700), (360, 700), (800, 520), (1024, 660), (1280, 800),
     (1280, 840),

@@ -1,0 +1,1 @@
+.best { margin: 0; color: #f0b95a }
