@@ -42,17 +42,15 @@ fn faces_of(building: Building, id: Size, edit rng: Rng) -> List<Face> {
   })
 
   for side in building.windows(id) { faces.append(surfaces.window(Wall.of(cell, side), edit rng)) }
-  faces + furnishings(building, id, edit rng)
+  if not building.beds.has(id) { return faces + furnishings(building, id, edit rng) }
+
+  // This uses up the numbers that the usual piece would, so the rest of the house looks the same.
+  _ = furnishings(Building { ..building, beds: [] }, id, edit rng)
+  faces + props.occupied_bed(bedside_wall(building, id))
 }
 
 fn furnishings(building: Building, id: Size, edit rng: Rng) -> List<Face> {
   cell = building.layout.cells[id]
-  if building.beds.has(id) {
-    // This uses up the numbers that the usual piece would, so the rest of the house looks the same.
-    _ = furnishings(Building { ..building, beds: [] }, id, edit rng)
-    return props.occupied_bed(bedside_wall(building, id))
-  }
-
   if furniture.in_cell(building, id) is some(placed) {
     return props.faces_of(placed.piece, Wall.of(cell, placed.side), edit rng)
   }

@@ -23,7 +23,8 @@
 .large-plan .plan { grid-column: 1 / -1; height: 100%; margin: 0 }
 .large-plan .legend { margin: 0 0 0 1rem }
 .large-plan button { min-height: 44px; margin: 4px 8px 8px }
-.over-legend { position: absolute; inset: auto 5rem 0.75rem 0.5rem; background: var(--panel) }
+.over-legend { position: absolute; inset: auto 5rem 0.75rem 0.5rem }
+.large-plan:has(.over-legend :global(p)) .legend { visibility: hidden }
 
 .slab { fill: #141726; stroke: #242842 }
 .slab.current { fill: #1a1f35; stroke: #4a5280 }
