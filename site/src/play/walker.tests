@@ -4,6 +4,7 @@ import ../house/architect
 import ../house/building { HouseNumber }
 import ../house/furniture
 import ../house/samples
+import ../neighbors/beds
 
 const cottage = samples.cottage()
 
@@ -99,13 +100,14 @@ fn Walker.room_to_spare(self, house: Building, open_doors: Set<Size>) -> F64 {
   least - 0.3
 }
 
-test "whoever blunders round a player's room, at any frame rates, has room to stand and to leave" (
+test "whoever blunders round a player or a bed, at any frame rates, has room to stand and to leave" (
   number: HouseNumber,
   seed: u16,
 ) {
-  house = architect.design(number)
+  set_time_limit(2m)
+  house = beds.made_up(architect.design(number))
   var rng = random.new(seed), open_doors = Set<Size>()
-  for seat in house.seats {
+  for seat in house.seats.list() + house.beds {
     cell = house.doors.first_where(door => house.share_room(door.cell, seat))?.cell
       else panic("the room has no door")
     var walker = Walker { cell, feet: house.center(cell), heading: 0.0 }
