@@ -1,4 +1,5 @@
 // Whether the band is loud enough at a bed to disturb whoever is in it.
+import ../acoustics/routes
 import ../acoustics/transmission { Fabric }
 import ../house/building { Building }
 import ../music/player { Player }
@@ -27,7 +28,18 @@ pub proof fn closing_doors_disturbs_nobody(
   open_before: Set<Size>,
   open_after: Set<Size>,
 ) {
+  require bed < fabric.size and fabric.size == building.layout.cells.size
   require every door in open_after { open_before.has(door) }
   require not is_disturbed(building, fabric, open_before, bed)
   claim not is_disturbed(building, fabric, open_after, bed)
+
+  // Any way in that's left was there before, and lost no more then.
+  (clear, muffled) = (fabric.network(open_before, :high), fabric.network(open_after, :high))
+  prove every player: Player {
+    every steps: [Size] {
+      if muffled.is_route(steps, building.seat(player), bed) { muffled.loss_along(steps) >= 180 }
+    }
+  } by {
+    routes.more_loss_on_links_is_more_on_routes(clear, muffled, steps, building.seat(player), bed)
+  }
 }

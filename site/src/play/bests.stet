@@ -10,9 +10,10 @@ pub Bests is Json
 // Returns whether it's a new best.
 pub fn Bests.offer(edit self, house: HouseNumber, outcome: Outcome) -> Bool {
   // The fewest woken wins, and then the fewest seconds. A tie keeps the older.
-  claim result == if (old @houses).get(house) is some(best) {
-    outcome.woken < best.woken or (outcome.woken == best.woken and outcome.seconds < best.seconds)
-  }
+  claim result
+    == if (old @houses).get(house) is some(best) {
+      outcome.woken < best.woken or (outcome.woken == best.woken and outcome.seconds < best.seconds)
+    }
 
   claim if result { @houses.get(house) == outcome } else { identical(self, old self) }
 
@@ -21,7 +22,8 @@ pub fn Bests.offer(edit self, house: HouseNumber, outcome: Outcome) -> Bool {
     other == house or @houses.get(other) == (old @houses).get(other)
   }
 
-  if @houses.get(house) is some(best) and (best.woken, best.seconds) <= (outcome.woken, outcome.seconds) {
+  if @houses.get(house) is some(best)
+      and (best.woken, best.seconds) <= (outcome.woken, outcome.seconds) {
     return false
   }
 

@@ -239,12 +239,14 @@ fn saxophone(x: F64, y: F64) -> List<Shape> {
 
 // These stand on the floor at a player's feet.
 pub fn candles() -> List<Shape> {
-  [(-58.0, -16.0), (44.0, -20.0), (56.0, -12.0)].flat_map(((x, top)) => [
-    disc("#ffb95e22", x, top - 5.0, 16.0),
-    disc("#ffc97844", x, top - 5.0, 8.0),
-    solid(shirt, "M{x - 2.5} 4V{top}h5V4z"),
-    oval("#fff3c4", x, top - 5.0, 2.0, 4.5),
-  ].list())
+  [(-58.0, -16.0), (44.0, -20.0), (56.0, -12.0)].flat_map(
+    ((x, top)) => [
+      disc("#ffb95e22", x, top - 5.0, 16.0),
+      disc("#ffc97844", x, top - 5.0, 8.0),
+      solid(shirt, "M{x - 2.5} 4V{top}h5V4z"),
+      oval("#fff3c4", x, top - 5.0, 2.0, 4.5),
+    ].list()
+  )
 }
 
 const neighbors_skin: Literal = "#d9a47f"

@@ -15,7 +15,16 @@ import ./sprites { paint_figure, paint_lamp, paint_sign, paint_trace }
 import ./traces { Trace }
 
 // The things that change from one frame to the next.
-pub data Shot { camera: Camera, cell: Size, swings: List<F64>, beats: F64, traces: List<Trace>, is_dark: Bool, found: Set<Player>, sleepers: List<Sleep> }
+pub data Shot {
+  camera: Camera,
+  cell: Size,
+  swings: List<F64>,
+  beats: F64,
+  traces: List<Trace>,
+  is_dark: Bool,
+  found: Set<Player>,
+  sleepers: List<Sleep>,
+}
 
 pub fn paint(pen: CanvasRenderingContext2D, building: Building, dressing: [Scenery], shot: Shot) {
   lens = shot.camera
@@ -34,7 +43,12 @@ pub fn paint(pen: CanvasRenderingContext2D, building: Building, dressing: [Scene
     }
 
     if building.beds.find(cell) is some(sleeper) {
-      figure = if shot.sleepers[sleeper] == :awake { figures.woken_neighbor() } else { figures.sleeping_neighbor() }
+      figure = if shot.sleepers[sleeper] == :awake {
+        figures.woken_neighbor()
+      } else {
+        figures.sleeping_neighbor()
+      }
+
       paint_figure(pen, lens, lighting, figure, scenery.pillow(building, cell))
     }
 

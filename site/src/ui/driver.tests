@@ -26,8 +26,8 @@ pub fn enter(building: Building = house, is_power_cut: Bool = false) -> BrowserT
   tab
 }
 
-// A power cut in which the listener faces Mina's door. Opening that disturbs only the sleeper in 3A.
-// The other two are in 1E and 2F.
+// A power cut in which the listener faces Mina's door. Opening that disturbs only the sleeper in
+// 3A. The other two are in 1E and 2F.
 pub const at_minas_door = Bookmark {
   house: 12,
   stance: Stance { cell: 2, x: 9.0, y: 5.0, heading: pi },
@@ -44,7 +44,11 @@ pub fn carry_on_from(night: Bookmark) -> BrowserTab {
   tab = open_tab("/?house={night.house}")
   tab.resize(800, 520)
   tab.set_frame_rate(10)
-  tab.store(:local, "night", `{"went_in":"2020-01-01T00:00:00Z","bookmark":` + json.encode(night) + "}")
+  tab.store(
+    :local,
+    "night",
+    `{"went_in":"2020-01-01T00:00:00Z","bookmark":` + json.encode(night) + "}",
+  )
   tab.click("Carry on")
   wait(200ms)
   tab
