@@ -3,6 +3,7 @@
 import assert from "node:assert/strict"
 import { setTimeout as sleep } from "node:timers/promises"
 import { withTab } from "./support/chromium.mjs"
+import { addMeter } from "./support/meter.mjs"
 
 // All five have been found in house 3, and the listener is back at the start with every door shut.
 const finished = {
@@ -15,35 +16,6 @@ const finished = {
     seconds_searching: 100,
     doors_tried: [],
   },
-}
-
-// This runs on the audio thread, and reports the energy in each block of 128 samples.
-function registerMeter() {
-  registerProcessor("meter", class extends AudioWorkletProcessor {
-    process([ears]) {
-      this.port.postMessage(ears.reduce((sum, ear) => ear.reduce((sum, x) => sum + x * x, sum), 0))
-      return true
-    }
-  })
-}
-
-// This runs in the page, and meters whatever is connected to the headphones from its first sample.
-function installMeter(source) {
-  const { addModule } = AudioWorklet.prototype
-  AudioWorklet.prototype.addModule = async function (...rest) {
-    await addModule.call(this, URL.createObjectURL(new Blob([source], { type: "text/javascript" })))
-    return addModule.call(this, ...rest)
-  }
-
-  window.blocks = []
-  const { connect } = AudioNode.prototype
-  AudioNode.prototype.connect = function (target, ...rest) {
-    if (target instanceof AudioDestinationNode) {
-      window.blocksPerSecond = this.context.sampleRate / 128
-      this.connect(new AudioWorkletNode(this.context, "meter")).port.onmessage = ({ data }) => blocks.push(data)
-    }
-    return connect.call(this, target, ...rest)
-  }
 }
 
 const sum = numbers => numbers.reduce((total, x) => total + x, 0)
@@ -71,10 +43,8 @@ await withTab(process.env.SITE, async ({ send, run, address }) => {
     while (await now() === 0) await sleep(20)
   }
 
-  await send("Page.enable")
-  await send("Page.setBypassCSP", { enabled: true })
+  await addMeter(send)
   await send("Emulation.setDeviceMetricsOverride", { width: 667, height: 375, deviceScaleFactor: 1, mobile: false })
-  await send("Page.addScriptToEvaluateOnNewDocument", { source: `(${installMeter})(${JSON.stringify(`(${registerMeter})()`)})` })
   await load()
   await run(`localStorage.setItem("night", ${JSON.stringify(JSON.stringify(finished))})`)
   await carryOn()

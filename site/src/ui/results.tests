@@ -1,7 +1,9 @@
 import test_tabs { BrowserTab, css, open_tab, wait }
 import ../neighbors/slumber { Sleep }
 import ../play/bookmark { Bookmark, Stance }
-import ./driver { all_but_mina, carry_on_from, hold, place, reload_and, text_of }
+import ./driver {
+  all_but_mina, carry_on_from, enter, find_everyone, hold, place, reload_and, text_of,
+}
 
 with test_tabs
 
@@ -28,6 +30,19 @@ fn verdict_on(kept: Bookmark) -> Text {
   said = verdict(tab)
   tab.close()
   said
+}
+
+// The last two players are close together, so 1E is disturbed for under eight seconds.
+test "a whole power cut with the doors left open wakes 3A and 2F, and can still be finished" {
+  set_time_limit(10m)
+  tab = enter(is_power_cut: true)
+  find_everyone(tab)
+  tab.click(encore)
+  expect tab.texts(css(".ending p")) == [
+    "You found the band at 12 Cadence Street in 0:42, and opened 6 doors.",
+    "It was a power cut, with 2 neighbors woken.",
+    "A new best for this house: 0:42 with 2 neighbors woken.",
+  ]
 }
 
 test "a house's best has the fewest woken, and then the fewest whole seconds, and a tie isn't new" {

@@ -1,12 +1,21 @@
 import test_tabs { BrowserTab, becomes_true, css, wait }
 import ../play/bookmark { Bookmark, Stance }
-import ./driver { all_but_mina, at_minas_door, carry_on_from, hold, place, reload_and, text_of }
+import ./driver {
+  all_but_mina, at_minas_door, carry_on_from, enter, hold, place, reload_and, text_of,
+}
 
 with test_tabs
 
 const stirring = "Someone is stirring. Shut a door"
 
 fn warnings(tab: BrowserTab) -> Text { text_of(tab, ".stage .warnings p") }
+
+test "with every door shut, nobody stirs in the time that it would take to wake them" {
+  set_time_limit(5m)
+  tab = enter(is_power_cut: true)
+  tab.press("2")
+  always(() => warnings(tab) == "", () => wait(9s))
+}
 
 test "seven seconds twice wake nobody, but eight do, even under the large plan" {
   set_time_limit(5m)
