@@ -112,11 +112,11 @@ closed door. Where no room was built, the house is solid and carries no sound.
 - Proved: sound can cross every opening, door, wall and floor between two cells of the layout, and
   nothing else. An open door is like open air, and anything solid takes more
   (acoustics/transmission.stet).
-- Proved: each band of each player arrives just once. Its route runs from the player to the
+- Proved: each band of each player and sleeper arrives just once. Its route runs from them to the
   listener's cell, its loss is the sum of its steps, and no other route loses less. The hint that's
   chosen for it is true of that route, given the cells' heights (acoustics/hearing.stet and
   routes.stet).
-- Proved: the mix has each of those fifteen once, at a gain that depends only on its loss and on
+- Proved: the mix has each of those arrivals once, at a gain that depends only on its loss and on
   who is being listened for (play/mixer.stet).
 - Proved: each player has some route to the listener, whichever doors are shut
   (acoustics/transmission.stet).
@@ -129,8 +129,8 @@ closed door. Where no room was built, the house is solid and carries no sound.
 **Closing a door never makes that route louder.** It's settled that this is about the route, and not
 about each ear. The dulling from behind stays, since the listener steers by it.
 
-- Proved: whichever doors are closed, each of the fifteen arrivals loses at least as much as it did
-  before (acoustics/hearing.stet).
+- Proved: whichever doors are closed, each arrival loses at least as much as it did before
+  (acoustics/hearing.stet).
 - Only tested: more loss never gives more gain in the mix, for every loss down to silence.
 - Only tested: in the samples, closing a door takes away just the added loss for someone who faces
   the sound, and the band doesn't swell on the way. A route that doesn't pass that door stays as it
@@ -165,14 +165,15 @@ Sound takes no time to cross the building, so a distant player doesn't lag eithe
   past the furniture and doors to each player from the start, and also to all five in one shuffled
   order, leaving the doors open. In generated cases it sets out from any cell, with any doors open
   (play/street.tests).
-- Only tested, in generated cases: someone who blunders round a player's room, at any frame rates,
-  always has room to stand and can walk away (play/walker.tests).
+- Only tested, in generated cases: someone who blunders round a player or a bed, at any frame
+  rates, always has room to stand and can walk away (play/walker.tests).
 
 **Carrying on gives the same night.**
 
 - Proved: a stored night is accepted just when it's for this house, every cell and door that it
-  names is there, and it passes a check that the listener has room to stand. A chain of openings,
-  doorways and stairs then joins their cell to the start (play/bookmark.stet).
+  names is there, it has a sleeper for each bed, and it passes a check that the listener has room to
+  stand. A chain of openings, doorways and stairs then joins their cell to the start
+  (play/bookmark.stet).
 - Proved: the cells that were stored are the ones that count as explored, and just the players in
   their rooms count as found (play/notebook.stet).
 - Only tested, in generated cases: that check of room to stand. Wherever someone has blundered,
@@ -181,11 +182,42 @@ Sound takes no time to cross the building, so a distant player doesn't lag eithe
 - Only tested: what the page saves and when, what the street offers, and two tabs at once
   (ui/memory.tests).
 
+**A power cut can be finished with nobody woken, and closing a door never disturbs anyone.**
+
+- Proved: a bed is disturbed just when some player's highs have a route to it that loses less than
+  18 dB. Whichever doors are then closed, one that was undisturbed still is
+  (neighbors/disturbance.stet).
+- Proved: a sleeper wakes just when someone is in their room, or their count reaches eight seconds,
+  and then stays awake. The count adds up the time that they're disturbed, and any break clears it
+  (neighbors/slumber.stet).
+- Only tested, for all 999 houses: where the beds are, that all three are undisturbed with the doors
+  shut, and that one open apartment disturbs each (neighbors/beds.tests). A simulated listener who
+  follows the highs and shuts each door, taking three seconds over it, finds all five and wakes
+  nobody (play/tiptoe.tests).
+- Only tested: when the page counts, what it says, and that it stops once the power is back
+  (ui/warnings.tests).
+- Only tested: outside a sleeper's shut door, the loudest second of a snore is louder than the whole
+  band's average. That's measured in the samples for four houses, and estimated from each band's
+  gain for all 999 (play/snores.tests).
+
+**The dark plan gives nothing away.**
+
+- Proved: the chart that it's drawn from has just the cells of hall and stairs that were walked, the
+  rooms that were entered, and the doors beside those (play/chart.stet).
+- Only tested: that the page draws no more than that (ui/blueprint.tests and plan.tests), and how
+  far the picture shows (ui/stage.tests).
+
+**A best is only ever replaced by a better one.**
+
+- Proved: a result is kept just when it's the house's first, or has fewer woken, or as many in fewer
+  seconds. No other house's best changes (play/bests.stet).
+- Only tested: counting a night's result, and storing it, even from two tabs (ui/results.tests).
+
 Three smaller rules are proved as well. A stride never takes the listener to another cell through a
 wall or a closed door (play/walker.stet). Visiting a cell finds just the players in its room, and
 nobody who has been found is lost (play/notebook.stet). The roof's mix has the same players and
-bands as the one that it swells from (play/mixer.stet). How loud they are on the way is only tested,
-in the samples, from generated places (play/roof.tests).
+bands as the one that it swells from, and gives the sleepers no gain (play/mixer.stet). How loud the
+players are on the way is only tested, in the samples, from generated places (play/roof.tests).
 
 Page tests play a whole night with the keyboard, and read back the plan, the levels and the result.
 They measure the plan in windows from a phone's to a tablet's. For all 999 houses, it's tested that
@@ -195,8 +227,8 @@ is drawn over any name that it passes.
 test/listen.mjs measures the built page's real output in each ear, and as a door opens and closes.
 test/night.mjs listens on the roof and in the next house, and checks that a key or a click resumes
 sound that the browser has paused. test/roof.mjs measures the swell, and the silence at no volume
-before and after a reload. test/keys.mjs presses the number keys. Nobody has yet judged the sound by
-listening.
+before and after a reload. test/sleepers.mjs measures a snore, the pipes and the quiet that follows.
+test/keys.mjs presses the number keys. Nobody has yet judged the sound by listening.
 
 ## Working on it
 
@@ -211,7 +243,8 @@ listening.
 | house/ | The layout, and the generator that digs it |
 | acoustics/ | What each band loses, its best route, and where it seems to come from |
 | music/ | The tune, its arrangement and the clock |
-| audio/ | The instruments, the three bands and the two ears, which run on the audio thread |
+| neighbors/ | Where the sleepers are, what disturbs them and when they wake |
+| audio/ | The instruments, the sleepers' voices, the three bands and the two ears, which run on the audio thread |
 | play/ | Walking, finding, mixing, and what's kept of a night |
 | scene/ | The first-person picture, on a 2D canvas |
 | ui/ | The page's state and views |
@@ -220,7 +253,8 @@ The page uses Stet's look, icons and dialog. It leaves out these parts:
 
 - widgets/shortcuts, since walking needs keys that are held, and found by their place on the
   keyboard. The other keys go through the same handler.
-- widgets/toasts, since the one notice is a caption in the picture, in its player's color.
+- widgets/toasts, since the notices are captions in the picture, and the warning has to stay for
+  just as long as someone stirs.
 - extra/data_table, since the readout is three fixed lines with nothing to sort or filter.
 - extra/zoomable and extra/gestures, since the plan is always shown whole, the arrow keys are
   needed for walking, and a drag only turns the listener.
