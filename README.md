@@ -103,7 +103,8 @@ woken.
 ## The rules, and how they're checked
 
 The proofs are about calls that return, and none covers what's drawn or the values of the samples.
-Nor do they cover ui/, so it's only tested that the page passes them the right house, doors and cell.
+Nor do they cover ui/, so it's only tested that the page passes them the right house, doors and
+cell.
 
 **Each band of pitch arrives by the route that weakens it least.** The building is a grid of
 two-meter cells. Lows, mids and highs each lose a set amount in air, and at a wall, a floor or a

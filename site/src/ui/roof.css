@@ -19,5 +19,5 @@ circle { fill: #ffe3a6; stroke: #ffc9782e; stroke-width: 16 }
 
 /* A power cut's two extra lines would push the buttons down over the band. */
 @media (max-height: 45rem) {
-  .ending.long { gap: 0.3rem; margin-top: 4vh; font-size: 1rem }
+  .ending.long { gap: 0.3rem; font-size: 1rem }
 }
