@@ -59,8 +59,22 @@ furniture.
   on the pipes, which is heard alike all over the house, and the screen names their apartment for
   five seconds. They then stay awake and silent.
 
+**The locks.** A neighbor who wakes locks their front doors, which are the one or two between their
+apartment and the hall. One that's open swings shut, with the usual sound, however far off it is.
+The doors between their own rooms stay as they are.
+
+- **Nobody is locked in.** While the listener is anywhere in that apartment, its doors work as
+  usual, and the neighbor locks up as soon as they step out into the hall. Otherwise, walking in on
+  a sleeper would leave the players out of reach for good.
+- A locked door doesn't open, and stops sound just as a shut one does. Its button says "Locked", and
+  which side it's on. The button or E rattles the handle, which disturbs nobody and doesn't count as
+  a door opened.
+- The plan puts a padlock on each locked door that it shows, whether or not it's been tried. A lock
+  never adds a door to the dark plan.
+
 **The end.** Finding the fifth player brings back the lamps, the hints and the whole plan, with the
-beds marked. Nobody stirs or wakes after that. Those still asleep snore on, but not on the roof.
+beds marked. Every lock is undone, and those doors stay shut until they're opened. Nobody stirs or
+wakes after that. Those still asleep snore on, but not on the roof.
 
 Each house's best power cut is the one with the fewest woken, and then the fewest whole seconds. A
 tie keeps the older. It counts from the moment that the fifth player is found.
@@ -69,6 +83,9 @@ These must always hold:
 
 - Every house's power cut can be finished on foot with nobody woken, and closing a door never
   disturbs anyone.
+- Whoever has been woken, every player can still be reached on foot.
+- Only a woken neighbor's front doors are ever locked, and only while the power is off.
+- One neighbor's locking up never disturbs another.
 - Until the power is back, the plan gives away nothing about a place where the listener hasn't been.
 - An ordinary night looks and sounds as it did before there were power cuts.
 
@@ -83,6 +100,9 @@ woken.
 - That house's link, or an address that names no valid house, opens on its street. The street says
   what kind of night it is and how many have been found, and offers **Carry on** and **Start
   again**. A night that was saved before there were power cuts is an ordinary one.
+- The locks follow from who's awake and where the listener stands, so they aren't stored. In a power
+  cut that was saved before there were locks, whoever is awake has already locked up, without a
+  sound, unless the listener is in their apartment or the power is back.
 - Time doesn't run on the street or while the page is closed, and nor do the sleepers' counts. A
   finished night carries on indoors, with its result unchanged.
 - Each house's best power cut is shown on its street, and on its roof after a power cut. An ordinary
@@ -155,7 +175,7 @@ Sound takes no time to cross the building, so a distant player doesn't lag eithe
 - Only tested: the tune neither pauses nor restarts on the way to the roof and back, or while the
   plan is shown (test/roof.mjs).
 
-**Every musician's room can be reached on foot.** No door is ever locked.
+**Every musician's room can be reached on foot.** No lock is ever in the way.
 
 - Proved: a chain of openings, doorways and stairs leads from the start to each player, and back
   (house/layout.stet and building.stet).
