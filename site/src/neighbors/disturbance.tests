@@ -19,6 +19,10 @@ test "a bed in 4B is quiet at 21.0 dB with every door shut, and disturbed at 12.
   expect in_house_12([6], 96) == (126, true)
 }
 
+test "with 3A's front door open, Yusuf's highs lose 13.2 dB on the way to its bed" {
+  expect in_house_12([15], 130) == (132, true)
+}
+
 test "17.4 dB disturbs, and 18.0 doesn't" {
   outcomes = List.filled_by(40, cell => in_house_12([6], cell))
   expect outcomes.has((174, true)) and outcomes.has((180, false))

@@ -118,16 +118,20 @@ pub fn find_everyone(tab: BrowserTab) {
   }
 }
 
+pub fn use_door(tab: BrowserTab, side: Direction) {
+  (there, back) = if side == :north { ("left", "right") } else { ("right", "left") }
+  turning = 700ms * (Int(side) - Int(Direction.east)).abs()
+  hold(tab, there, turning)
+  tab.press("e")
+  hold(tab, back, turning)
+}
+
 // Walks to the middle of the next cell. If a door is shut, it turns to open that, and turns back.
 pub fn step(tab: BrowserTab, from: Size, side: Direction, building: Building = house) -> Size {
   exit = building.layout.exit(from, side) else panic("there's a wall there")
   if exit.door is some(door)
       and tab.count(css(".doorway.open[d='{Sheet.tall.door(building, door)}']")) == 0 {
-    (there, back) = if side == :north { ("left", "right") } else { ("right", "left") }
-    turning = 700ms * (Int(side) - Int(Direction.east)).abs()
-    hold(tab, there, turning)
-    tab.press("e")
-    hold(tab, back, turning)
+    use_door(tab, side)
   }
 
   // Seven frames fall short of the middle and eight go past it, so it takes whichever evens out.

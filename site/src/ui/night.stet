@@ -8,6 +8,7 @@ import ../house/building { Building, HouseNumber, house_count }
 import ../music/player { Player }
 import ../neighbors/beds
 import ../neighbors/disturbance
+import ../neighbors/locks
 import ../neighbors/slumber { Sleep }
 import ../play/bests { Outcome }
 import ../play/bookmark { Bookmark, Stance }
@@ -58,6 +59,7 @@ pub live cell = @listener.cell
 pub live floor = @house.spot(@cell).floor
 pub live arrivals = hearing.listen(@house, @fabric, @open_doors, @cell)
 pub live door_in_reach = @listener.door_in_reach(@house)
+pub live locked_doors = locks.locked_doors(@house, @sleepers, @is_dark, @cell)
 
 live noisy_beds =
   @house.beds.filter(bed => disturbance.is_disturbed(@house, @fabric, @open_doors, bed))
@@ -131,7 +133,9 @@ pub fn carry_on() {
   @sleepers = kept.sleepers
   @listener = kept.stance.walker(@house)
   @notes = Notebook.retrace(@house, kept.visited)
-  @open_doors = kept.open_doors
+
+  // A night that was saved before there were locks may have a woken neighbor's door open.
+  @open_doors = kept.open_doors.difference(@locked_doors)
   for door in @open_doors { @swings[door] = 1.0 }
   @seconds_searching = kept.seconds_searching
   @doors_tried = kept.doors_tried
@@ -192,6 +196,7 @@ pub fn advance(intent: Intent, seconds: F64) {
   count_footsteps((@listener.feet - before).length())
   swing_doors(seconds)
   trouble_sleepers(seconds)
+  shut_locked_doors()
   if not @notes.visited.has(@cell) { explore() }
 }
 
@@ -207,6 +212,14 @@ fn trouble_sleepers(seconds: F64) {
       save()
     }
   }
+}
+
+// A door is locked when its neighbor wakes, or when the listener then leaves their apartment.
+fn shut_locked_doors() {
+  if not @open_doors.has_any(@locked_doors) { return }
+  @open_doors = @open_doors.difference(@locked_doors)
+  @effects.add(:door_closing)
+  save()
 }
 
 // Someone who has been woken bangs on the pipes, and is named on the screen for five seconds.
@@ -274,6 +287,7 @@ pub fn turn(angle: F64) { @listener.turn(angle) }
 
 pub fn use_door() {
   door = @door_in_reach?.door else return
+  if @locked_doors.has(door) { return }
   if @open_doors.has(door) {
     @open_doors.swap_remove(door)
     @effects.add(:door_closing)

@@ -135,10 +135,16 @@ table whereabouts(degrees: Int) -> Str {
 }
 
 view DoorButton(nearby: NearbyDoor) {
-  verb = if night.open_doors.has(nearby.door) { "Close" } else { "Open" }
+  words = if night.locked_doors.has(nearby.door) {
+    "Locked"
+  } else if night.open_doors.has(nearby.door) {
+    "Close the door"
+  } else {
+    "Open the door"
+  }
 
   <button class="door" on.click={night.use_door()}>
-    "{verb} the door{whereabouts(nearby.bearing.to_degrees().to_int_clamped())}"
+    "{words}{whereabouts(nearby.bearing.to_degrees().to_int_clamped())}"
     <kbd aria-hidden="true">"E"</kbd>
   </button>
 }
