@@ -68,7 +68,7 @@ pub fn drum(kind: Drum) -> Timbre {
   }
 }
 
-pub type Effect = footstep | door_opening | door_closing | pipes
+pub type Effect = footstep | door_opening | door_closing | handle | pipes
 
 pub fn effect(kind: Effect) -> Timbre {
   match kind {
@@ -83,6 +83,12 @@ pub fn effect(kind: Effect) -> Timbre {
     :door_closing => Timbre {
       partials: [partial(70.0, 0.16, 0.07), partial(135.0, 0.09, 0.05)],
       noise: partial(1100.0, 0.2, 0.02),
+    }
+    :handle => Timbre {
+      partials: [
+        partial(410.0, 0.08, 0.015), partial(2630.0, 0.1, 0.025), partial(4170.0, 0.09, 0.02),
+      ],
+      noise: partial(3600.0, 0.2, 0.008),
     }
     :pipes => Timbre {
       partials: [

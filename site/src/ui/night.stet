@@ -287,7 +287,11 @@ pub fn turn(angle: F64) { @listener.turn(angle) }
 
 pub fn use_door() {
   door = @door_in_reach?.door else return
-  if @locked_doors.has(door) { return }
+  if @locked_doors.has(door) {
+    rattle()
+    return
+  }
+
   if @open_doors.has(door) {
     @open_doors.swap_remove(door)
     @effects.add(:door_closing)
@@ -300,6 +304,16 @@ pub fn use_door() {
   // A door that's shut for less than a frame is still a break.
   trouble_sleepers(0.0)
   save()
+}
+
+// The handle of a locked door clacks several times, where a latch sounds once.
+action rattle() {
+  restart if running
+
+  for _ in 0..4 {
+    @effects.add(:handle)
+    await sleep(90ms)
+  }
 }
 
 pub fn take_effects() -> Set<Effect> { replace(edit @effects, Set()) }
