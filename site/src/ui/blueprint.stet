@@ -106,6 +106,12 @@ pub fn Sheet.door(self, building: Building, id: Size) -> Text {
   @along(building.layout.cells[hung.cell], hung.side, 0.5)
 }
 
+pub fn Sheet.middle_of_door(self, building: Building, id: Size) -> Mark {
+  hung = building.doors[id]
+  cell = building.layout.cells[hung.cell]
+  @mark(space.threshold(cell, hung.side), cell.spot.floor)
+}
+
 // A player's mark, and the middle of the line that their name stands on.
 pub data Pin { key player: Player, at: Mark, name: Mark }
 

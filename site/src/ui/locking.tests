@@ -38,6 +38,8 @@ fn kept(tab: BrowserTab) -> Bookmark {
 fn warnings(tab: BrowserTab) -> Text { text_of(tab, ".stage .warnings p") }
 fn open_doors(tab: BrowserTab) -> Int { tab.count(css(".doorway.open")) }
 
+fn padlocks(tab: BrowserTab) -> Int { tab.count(css(".padlock")) }
+
 fn walk(tab: BrowserTab, from: Size, to: Size, building: Building = house) {
   var at = from
   for side in directions(from, to, building: building) {
@@ -68,16 +70,17 @@ test "a neighbor who's woken locks up, through a reload, until the power is back
   walk(tab, 0, outside_3a)
   tab.click("Open the door on your right")
   wait(7800ms)
-  expect warnings(tab) == stirring and open_doors(tab) == 1
+  expect warnings(tab) == stirring and open_doors(tab) == 1 and padlocks(tab) == 0
   wait(300ms)
   expect warnings(tab) == "You woke 3A" and open_doors(tab) == 0
   tab.click("Locked on your right")
   tab.press("e")
-  expect tab.is_visible("Locked on your right") and open_doors(tab) == 0
+  expect tab.is_visible("Locked on your right") and open_doors(tab) == 0 and padlocks(tab) == 1
 
   reload_and(tab, "Carry on")
-  expect tab.is_visible("Locked on your right")
+  expect tab.is_visible("Locked on your right") and padlocks(tab) == 1
   at = tiptoe(tab, outside_3a, [:drums, :vibes, :bass, :sax, :piano])
+  expect padlocks(tab) == 0
   walk(tab, at, outside_3a)
   tab.click("Open the door on your right")
   wait(9s)
@@ -93,7 +96,7 @@ test "a door that's shut after seven seconds isn't locked" {
   tab.click("Open the door")
   wait(7s)
   tab.click("Close the door")
-  always(() => warnings(tab) == "", () => wait(2s))
+  always(() => warnings(tab) == "" and padlocks(tab) == 0, () => wait(2s))
   tab.click("Open the door")
   expect open_doors(tab) == 1
 }
@@ -107,6 +110,21 @@ test "a locked door keeps you out, and says which side it's on" {
   for words in ["Locked on your left", "Locked behind you", "Locked on your right"] {
     hold(tab, "right", 700ms)
     expect tab.is_visible(words)
+  }
+}
+
+// The door is 3 m east and 6 m south. The plan's tests say where that puts it.
+test "the plan and the large plan mark a lock, but not on a door that the listener hasn't passed" {
+  set_time_limit(5m)
+  tab = carry_on_from(Bookmark { ..at_3a, sleepers: [:awake, :awake, :awake] })
+  mark = css(".padlock[d^='M84.0 213.2']")
+  tab.resize(1280, 800)
+  expect tab.is_visible(mark) and padlocks(tab) == 1 and tab.count(css(".doorway")) == 1
+  for (width, height) in [(667, 375), (360, 700)] {
+    tab.resize(width, height)
+    tab.tap("Show the plan")
+    expect tab.count(css("dialog .padlock")) == 1 and tab.bounding_box(mark).height >= 10.0
+    tab.press("escape")
   }
 }
 
@@ -151,7 +169,7 @@ test "both of two front doors are shut and locked, which leaves the house as it 
   tab.click("Open the door on your right")
   wait(8100ms)
   expect warnings(tab) == "You woke 3D" and tab.is_visible("Locked on your right")
-  expect kept(tab).open_doors == before
+  expect kept(tab).open_doors == before and padlocks(tab) == 2
   walk(tab, 31, 33, building: building)
   expect tab.is_visible("Locked on your right")
 }

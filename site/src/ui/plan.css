@@ -35,6 +35,7 @@
 .walls { fill: none; stroke: #7a82ab; stroke-width: 0.7 }
 .doorway { stroke: #58aaa2; stroke-width: 2.2 }
 .doorway.open { stroke: #6b583a }
+.padlock { fill: #ff9d8a; fill-rule: evenodd; stroke: #0e0f18; stroke-width: 2; stroke-linejoin: round; paint-order: stroke }
 .bed { fill: #cfdaff }
 .beam { fill: #ffe9b8; opacity: 0.5 }
 .you { fill: #fff; stroke: #0e0f18; stroke-width: 1.5 }

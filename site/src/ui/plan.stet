@@ -75,6 +75,11 @@ pub view Plan(sheet: Sheet) {
     }
     if @traced is some(player) { <Routes sheet={sheet} player={player}/> }
     for pin in sheet.pins(night.house, night.notes.found) { <Pin pin={pin}/> }
+
+    // These go over the players' names, which are large enough to hide one.
+    for door in @known.doors {
+      if night.locked_doors.has(door) { <Padlock at={sheet.middle_of_door(night.house, door)}/> }
+    }
     <You sheet={sheet}/>
   </svg>
   <div class="legend">
@@ -127,6 +132,10 @@ view Floors(sheet: Sheet) {
 
 view Bed(at: blueprint.Mark) {
   <path class="bed" d="M{at.text()}m-8 5v-11h2v6h1v-3h3v3h1v-4h6q3 0 3 3v6h-2v-2h-12v2z"/>
+}
+
+view Padlock(at: blueprint.Mark) {
+  <path class="padlock" d="M{at.text()}m-4 4v-6h1v-1a3 3 0 0 1 6 0v1h1v6zm2.4 -6h3.2v-1a1.6 1.6 0 0 0 -3.2 0z"/>
 }
 
 view Pin(pin: blueprint.Pin) {
