@@ -221,12 +221,25 @@ Sound takes no time to cross the building, so a distant player doesn't lag eithe
   band's average. That's measured in the samples for four houses, and estimated from each band's
   gain for all 999 (play/snores.tests).
 
+**Only a woken neighbor's front doors are locked, and they keep nobody from the band.**
+
+- Proved: a door is locked just when the power is off, it leads from a hall into the apartment of a
+  neighbor who's awake, and the listener isn't in that apartment. So no door that hangs in the
+  listener's own apartment is locked (neighbors/locks.stet).
+- Proved: whichever doors swing shut as they're locked, a bed that was undisturbed still is
+  (neighbors/locks.stet).
+- Only tested, for all 999 houses: those are all the doors from the halls into those apartments.
+  With everyone awake, all five players can be reached from every cell, and the highs don't lead
+  anyone in the halls through a locked door (neighbors/locks.tests).
+- Only tested: that the page shuts a locked door and won't open it, its button and its padlock, and
+  carrying on (ui/locking.tests). So is the rattle's sound (audio/timbres.tests).
+
 **The dark plan gives nothing away.**
 
 - Proved: the chart that it's drawn from has just the cells of hall and stairs that were walked, the
   rooms that were entered, and the doors beside those (play/chart.stet).
-- Only tested: that the page draws no more than that (ui/blueprint.tests and plan.tests), and how
-  far the picture shows (ui/stage.tests).
+- Only tested: that the page draws no more than that (ui/blueprint.tests, plan.tests and
+  locking.tests), and how far the picture shows (ui/stage.tests).
 
 **A best is only ever replaced by a better one.**
 
@@ -243,13 +256,14 @@ players are on the way is only tested, in the samples, from generated places (pl
 Page tests play a whole night with the keyboard, and read back the plan, the levels and the result.
 They measure the plan in windows from a phone's to a tablet's. For all 999 houses, it's tested that
 no player's mark or name covers another's, however the floors are laid out. The listener's own mark
-is drawn over any name that it passes.
+is drawn over any name that it passes, and so is a padlock.
 
 test/listen.mjs measures the built page's real output in each ear, and as a door opens and closes.
 test/night.mjs listens on the roof and in the next house, and checks that a key or a click resumes
 sound that the browser has paused. test/roof.mjs measures the swell, and the silence at no volume
 before and after a reload. test/sleepers.mjs measures a snore, the pipes and the quiet that follows.
-test/keys.mjs presses the number keys. Nobody has yet judged the sound by listening.
+test/locks.mjs measures a rattle, and a door that swings shut. test/keys.mjs presses the number
+keys. Nobody has yet judged the sound by listening.
 
 ## Working on it
 
@@ -264,7 +278,7 @@ test/keys.mjs presses the number keys. Nobody has yet judged the sound by listen
 | house/ | The layout, and the generator that digs it |
 | acoustics/ | What each band loses, its best route, and where it seems to come from |
 | music/ | The tune, its arrangement and the clock |
-| neighbors/ | Where the sleepers are, what disturbs them and when they wake |
+| neighbors/ | Where the sleepers are, what disturbs them, when they wake and what they lock |
 | audio/ | The instruments, the sleepers' voices, the three bands and the two ears, which run on the audio thread |
 | play/ | Walking, finding, mixing, and what's kept of a night |
 | scene/ | The first-person picture, on a 2D canvas |

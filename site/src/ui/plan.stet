@@ -135,7 +135,10 @@ view Bed(at: blueprint.Mark) {
 }
 
 view Padlock(at: blueprint.Mark) {
-  <path class="padlock" d="M{at.text()}m-4 4v-6h1v-1a3 3 0 0 1 6 0v1h1v6zm2.4 -6h3.2v-1a1.6 1.6 0 0 0 -3.2 0z"/>
+  <path
+    class="padlock"
+    d="M{at.text()}m-4 4v-6h1v-1a3 3 0 0 1 6 0v1h1v6zm2.4 -6h3.2v-1a1.6 1.6 0 0 0 -3.2 0z"
+  />
 }
 
 view Pin(pin: blueprint.Pin) {
