@@ -122,33 +122,37 @@ woken.
 
 ## The rules, and how they're checked
 
-The proofs are about calls that return, and none covers what's drawn or the values of the samples.
-Nor do they cover ui/, so it's only tested that the page passes them the right house, doors and
-cell.
+The proofs cover the rules, and not the page that uses them. So it's only tested that the page gives
+each rule the right facts and acts on its answer. Those facts are the house, the open doors, where
+the listener is, who's awake, whether the power is off, and how much time has passed. No proof
+covers what's drawn or the sound that comes out, or shows that the page never hangs or stops with an
+error.
 
 **Each band of pitch arrives by the route that weakens it least.** The building is a grid of
 two-meter cells. Lows, mids and highs each lose a set amount in air, and at a wall, a floor or a
 closed door. Where no room was built, the house is solid and carries no sound.
 
 - Proved: sound can cross every opening, door, wall and floor between two cells of the layout, and
-  nothing else. An open door is like open air, and anything solid takes more
+  nothing else. In the table of losses, an open door is like open air, and anything solid takes more
   (acoustics/transmission.stet).
 - Proved: each band of each player and sleeper arrives just once. Its route runs from them to the
-  listener's cell, its loss is the sum of its steps, and no other route loses less. The hint that's
-  chosen for it is true of that route, given the cells' heights (acoustics/hearing.stet and
+  listener's cell, its loss is the sum of its steps, and no other route loses less. Its hint names
+  something that's on that route, such as a floor or a door (acoustics/hearing.stet and
   routes.stet).
 - Proved: the mix has each of those arrivals once, at a gain that depends only on its loss and on
   who is being listened for (play/mixer.stet).
 - Proved: each player has some route to the listener, whichever doors are shut
   (acoustics/transmission.stet).
-- Only tested: the size of each loss, the cells' heights, the hints' wording, and turning a route
-  into a level and a direction in the headphones. A plain model works out the passages, the losses
-  and the words again in generated houses (acoustics/survey.tests).
+- Only tested: the size of each loss, and that each step is given the right one for its band and for
+  the doors that are open. The rules below about closing doors and disturbing sleepers rest on this
+  too. A plain model works out the routes again in generated houses (acoustics/survey.tests).
+- Only tested: the hints' wording, whether they rightly say above or below, and turning a route into
+  a level and a direction in the headphones.
 - Only tested, for every cell of all 999 houses: the highs come by a way that can be walked, and
   never through a wall or a floor (acoustics/transmission.tests).
 
-**Closing a door never makes that route louder.** It's settled that this is about the route, and not
-about each ear. The dulling from behind stays, since the listener steers by it.
+**Closing a door never makes that route louder.** This is about the route, and not about each ear.
+A sound is duller from behind, which the listener needs to steer by.
 
 - Proved: whichever doors are closed, each arrival loses at least as much as it did before
   (acoustics/hearing.stet).
@@ -164,10 +168,9 @@ about each ear. The dulling from behind stays, since the listener steers by it.
 **All five players stay on the same beat of the same bar.** They share one score and one clock.
 Sound takes no time to cross the building, so a distant player doesn't lag either.
 
-- Proved: the notes that the clock hands out together are exactly those written at one moment of one
-  bar, no moment is skipped or repeated, and the count never drifts from the number of samples that
-  the engine was asked for. A change of mix or a sound effect can't move the clock or touch a note
-  that's sounding (music/conductor.stet and audio/engine.stet).
+- Proved: the clock gives all five their notes from the same moment of the same bar. It never skips
+  or repeats a moment, or drifts from the amount of sound that's been made. A change of mix or a
+  sound effect can't move the clock or end a note (music/conductor.stet and audio/engine.stet).
 - Only tested: each player comes in during the block of 128 samples that has their beat, while the
   mix keeps changing. That's checked through the whole tune at four sample rates, and for two bars
   at three higher ones, of which the highest is allowed two thirds of a millisecond. It's also only
@@ -175,12 +178,13 @@ Sound takes no time to cross the building, so a distant player doesn't lag eithe
 - Only tested: the tune neither pauses nor restarts on the way to the roof and back, or while the
   plan is shown (test/roof.mjs).
 
-**Every musician's room can be reached on foot.** No lock is ever in the way.
+**Every musician's room can be reached on foot.**
 
 - Proved: a chain of openings, doorways and stairs leads from the start to each player, and back
-  (house/layout.stet and building.stet).
-- Checked on every call: a cell is dug only beside an earlier one, and in a spot that's free. It's
-  proved from those checks that no two cells overlap.
+  (house/layout.stet and building.stet). That leaves out furniture and locks. It's only tested that
+  neither blocks the way.
+- Checked on every call: as a house is built, each new cell goes beside an earlier one, in a spot
+  that's free. It's proved from those checks that no two cells overlap.
 - Only tested, for all 999 houses: the generator finishes, no way between two cells has a drop in
   it, and every apartment's rooms can be shut. A simulated listener who walks toward the highs gets
   past the furniture and doors to each player from the start, and also to all five in one shuffled
@@ -191,53 +195,55 @@ Sound takes no time to cross the building, so a distant player doesn't lag eithe
 
 **Carrying on gives the same night.**
 
-- Proved: a stored night is accepted just when it's for this house, every cell and door that it
-  names is there, it has a sleeper for each bed, and it passes a check that the listener has room to
-  stand. A chain of openings, doorways and stairs then joins their cell to the start
-  (play/bookmark.stet).
+- Proved: once a stored night has been read, it's accepted just when it's for this house, every cell
+  and door that it names is there, it has a sleeper for each bed, and it passes a check that the
+  listener has room to stand. A chain of openings, doorways and stairs then joins their cell to the
+  start (play/bookmark.stet).
 - Proved: the cells that were stored are the ones that count as explored, and just the players in
   their rooms count as found (play/notebook.stet).
 - Only tested, in generated cases: that check of room to stand. Wherever someone has blundered,
   their night is accepted, and has the same routes and mix (play/bookmark.tests). From a spot that's
   accepted, even one written by hand, the highs lead to all five (play/street.tests).
-- Only tested: what the page saves and when, what the street offers, and two tabs at once
-  (ui/memory.tests).
+- Only tested: what the page saves and when, and that it puts the listener, the doors, the time and
+  the sleepers back as they were. So are what the street offers, and two tabs at once
+  (ui/memory.tests and warnings.tests).
 
 **A power cut can be finished with nobody woken, and closing a door never disturbs anyone.**
 
 - Proved: a bed is disturbed just when some player's highs have a route to it that loses less than
   18 dB. Whichever doors are then closed, one that was undisturbed still is
   (neighbors/disturbance.stet).
-- Proved: a sleeper wakes just when someone is in their room, or their count reaches eight seconds,
-  and then stays awake. The count adds up the time that they're disturbed, and any break clears it
+- Proved: a sleeper wakes just when the listener is in their room, or they've been disturbed for
+  eight seconds without a break. They then stay awake while the power is off
   (neighbors/slumber.stet).
 - Only tested, for all 999 houses: where the beds are, that all three are undisturbed with the doors
   shut, and that one open apartment disturbs each (neighbors/beds.tests). A simulated listener who
   follows the highs and shuts each door, taking three seconds over it, finds all five and wakes
   nobody (play/tiptoe.tests).
-- Only tested: when the page counts, what it says, and that it stops once the power is back
-  (ui/warnings.tests).
+- Only tested: when the page counts those seconds, and what it says. So is what happens once the
+  power is back: the counting stops, and whoever was woken still counts as woken (ui/warnings.tests
+  and results.tests).
 - Only tested: outside a sleeper's shut door, the loudest second of a snore is louder than the whole
   band's average. That's measured in the samples for four houses, and estimated from each band's
   gain for all 999 (play/snores.tests).
 
 **Only a woken neighbor's front doors are locked, and they keep nobody from the band.**
 
-- Proved: a door is locked just when the power is off, it leads from a hall into the apartment of a
-  neighbor who's awake, and the listener isn't in that apartment. So no door that hangs in the
-  listener's own apartment is locked (neighbors/locks.stet).
+- Proved: a door is locked just when the power is off, it's a woken neighbor's front door, and the
+  listener isn't in that apartment. Here a front door is one that swings into the apartment from a
+  hall (neighbors/locks.stet).
 - Proved: whichever doors swing shut as they're locked, a bed that was undisturbed still is
   (neighbors/locks.stet).
-- Only tested, for all 999 houses: those are all the doors from the halls into those apartments.
-  With everyone awake, all five players can be reached from every cell, and the highs don't lead
-  anyone in the halls through a locked door (neighbors/locks.tests).
+- Only tested, for all 999 houses: every door between a hall and a sleeper's apartment does swing
+  inward, so none is missed. With everyone awake, all five players can be reached from every cell,
+  and the highs don't lead anyone in the halls through a locked door (neighbors/locks.tests).
 - Only tested: that the page shuts a locked door and won't open it, its button and its padlock, and
   carrying on (ui/locking.tests). So is the rattle's sound (audio/timbres.tests).
 
 **The dark plan gives nothing away.**
 
-- Proved: the chart that it's drawn from has just the cells of hall and stairs that were walked, the
-  rooms that were entered, and the doors beside those (play/chart.stet).
+- Proved: the list of places that it may draw has just the stretches of hall and stairs that were
+  walked, the rooms that were entered, and the doors beside those (play/chart.stet).
 - Only tested: that the page draws no more than that (ui/blueprint.tests, plan.tests and
   locking.tests), and how far the picture shows (ui/stage.tests).
 
@@ -247,11 +253,14 @@ Sound takes no time to cross the building, so a distant player doesn't lag eithe
   seconds. No other house's best changes (play/bests.stet).
 - Only tested: counting a night's result, and storing it, even from two tabs (ui/results.tests).
 
-Three smaller rules are proved as well. A stride never takes the listener to another cell through a
-wall or a closed door (play/walker.stet). Visiting a cell finds just the players in its room, and
-nobody who has been found is lost (play/notebook.stet). The roof's mix has the same players and
-bands as the one that it swells from, and gives the sleepers no gain (play/mixer.stet). How loud the
-players are on the way is only tested, in the samples, from generated places (play/roof.tests).
+**Three smaller rules.**
+
+- Proved: a stride never takes the listener to another cell through a wall or a closed door
+  (play/walker.stet).
+- Proved: walking into a room finds just the players who are in it, and nobody who has been found is
+  lost (play/notebook.stet).
+- Proved: the roof's mix keeps every band of every player, and turns the sleepers right down
+  (play/mixer.stet). How loud the players are as it swells is only tested (play/roof.tests).
 
 Page tests play a whole night with the keyboard, and read back the plan, the levels and the result.
 They measure the plan in windows from a phone's to a tablet's. For all 999 houses, it's tested that
