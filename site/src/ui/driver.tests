@@ -40,15 +40,19 @@ pub const at_minas_door = Bookmark {
 
 pub const all_but_mina = Bookmark { ..at_minas_door, visited: [0, 279, 168, 213, 259, 1, 2] }
 
-pub fn carry_on_from(night: Bookmark) -> BrowserTab {
-  tab = open_tab("/?house={night.house}")
-  tab.resize(800, 520)
-  tab.set_frame_rate(10)
+pub fn store_night(tab: BrowserTab, night: Bookmark) {
   tab.store(
     :local,
     "night",
     `{"went_in":"2020-01-01T00:00:00Z","bookmark":` + json.encode(night) + "}",
   )
+}
+
+pub fn carry_on_from(night: Bookmark) -> BrowserTab {
+  tab = open_tab("/?house={night.house}")
+  tab.resize(800, 520)
+  tab.set_frame_rate(10)
+  store_night(tab, night)
   tab.click("Carry on")
   wait(200ms)
   tab
@@ -64,6 +68,25 @@ pub fn hold(tab: BrowserTab, key: Str, time: Duration) {
   tab.key_down(key)
   wait(time)
   tab.key_up(key)
+}
+
+// Phones either way up, and two laptops.
+pub const windows = [(667, 375), (844, 390), (375, 553), (390, 664), (1366, 625), (1280, 800)]
+
+// In pixels from the window's top left corner.
+pub data Spot { x: F64, y: F64 }
+
+pub fn middle_of(tab: BrowserTab, target: Str) -> Spot {
+  box = tab.bounding_box(target)
+  Spot { x: box.x + box.width / 2.0, y: box.y + box.height / 2.0 }
+}
+
+// Presses whatever is there by now.
+pub fn press_at(tab: BrowserTab, spot: Spot) {
+  page = tab.bounding_box(css("main"))
+  tab.point_at(css("main"), spot.x - page.x, spot.y - page.y)
+  tab.pointer_down()
+  tab.pointer_up()
 }
 
 pub fn text_of(tab: BrowserTab, selector: Str) -> Text { tab.texts(css(selector)).join(" | ") }

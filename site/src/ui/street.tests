@@ -1,5 +1,8 @@
-import test_tabs { BrowserTab, css, open_tab }
-import ./driver { enter, reload_and, text_of }
+import test_tabs { BrowserTab, css, open_tab, wait }
+import ../play/bookmark { Bookmark }
+import ./driver {
+  all_but_mina, enter, middle_of, press_at, reload_and, store_night, text_of, windows,
+}
 
 with test_tabs
 
@@ -67,4 +70,52 @@ test "the switch and every way in are wholly on the screen, with nothing scrolle
       expect 0.0 <= box.x <= F64(width) - box.width and 0.0 <= box.y <= F64(height) - box.height
     }
   }
+}
+
+const another = "Try another house"
+
+fn expect_another_street(tab: BrowserTab, press: fn()) {
+  before = text_of(tab, ".when")
+  press()
+  expect tab.count(css(".when")) == 1 and text_of(tab, ".when") != before
+}
+
+test "leafing through houses by key stays on the street, and Enter still carries on after a load" {
+  set_time_limit(2m)
+  tab = open_tab("/?house=12")
+  tab.resize(1920, 950)
+  store_night(tab, Bookmark { ..all_but_mina, sleepers: [] })
+  for (key, pause) in [("enter", 100ms), ("space", 2s)] {
+    tab.visit("/?house=12")
+    for _ in 0..2 { tab.press("tab") }
+    for _ in 0..5 {
+      expect_another_street(tab, () => tab.press(key))
+      wait(pause)
+    }
+  }
+
+  for (number, found) in [(12, 4), (9, 0)] {
+    tab.visit("/?house={number}")
+    tab.press("enter")
+    expect tab.is_visible("{found} of 5 found")
+  }
+}
+
+test "leafing through houses on one spot stays on the street" {
+  set_time_limit(2m)
+  tab = open_tab("/?house=12")
+  store_night(tab, all_but_mina)
+  tab.store(:local, "bests", `{"houses":[[12,{"woken":2,"seconds":6000}]]}`)
+  for (width, height) in windows {
+    tab.resize(width, height)
+    tab.visit("/?house=12")
+    spot = middle_of(tab, another)
+    for _ in 0..4 {
+      expect_another_street(tab, () => press_at(tab, spot))
+      wait(500ms)
+    }
+  }
+
+  tab.visit("/?house=12")
+  expect stored_night(tab) == "4 of 5 found in a power cut"
 }
