@@ -119,3 +119,31 @@ test "leafing through houses on one spot stays on the street" {
   tab.visit("/?house=12")
   expect stored_night(tab) == "4 of 5 found in a power cut"
 }
+
+// Streets differ in their number, their best and their night, and any may follow any other.
+test "whatever a street has to say, the way to the next keeps its place and the focus" {
+  set_time_limit(5m)
+  (width, height) = each((320, 568), (568, 320), (390, 844), (700, 700), (1366, 625), (1920, 950))
+  tab = open_tab("/?house=12")
+  tab.resize(width, height)
+  tab.focus(another)
+  tab.scroll_by(css("h1"), 0.0, each(0.0, 2000.0))
+  wait(500ms)
+  place = tab.bounding_box(another)
+  expect 0.0 <= place.x <= F64(width) - place.width and 0.0 <= place.y <= F64(height) - place.height
+  for bests in [`{"houses":[[12,{"woken":2,"seconds":6000}]]}`, "null"] {
+    for night in [old_night, "null"] {
+      tab.store(:local, "bests", bests)
+      tab.store(:local, "night", night)
+      expect tab.bounding_box(another) == place and tab.is_focused(another)
+    }
+  }
+
+  store_night(tab, all_but_mina)
+  kept = tab.stored(:local, "night")
+  spot = middle_of(tab, another)
+  for _ in 0..3 {
+    expect_another_street(tab, () => press_at(tab, spot))
+    expect tab.bounding_box(another) == place and tab.stored(:local, "night") == kept
+  }
+}
