@@ -12,8 +12,22 @@
 
 h1 { margin: 0; font-size: clamp(2.5rem, min(6.5vw, 12vh), 5.5rem); font-weight: 400; line-height: 0.95 }
 p { margin: 0 }
-.primary, .row button { min-height: 3rem; margin-top: 0.5rem; padding-inline: 1.4rem; border-radius: 2rem; font-size: 1rem }
+.row button { min-height: 3rem; margin-top: 0.5rem; padding-inline: 1.4rem; border-radius: 2rem; font-size: 1rem }
 text { fill: #37242c; font: 700 24px var(--font-heading); text-anchor: middle }
+
+/* It's pinned to the window, and measured from the left, so that neither a street with more to say
+   nor a scroll bar can move it between two presses. */
+.link {
+  position: fixed;
+  bottom: 0.75rem;
+  left: calc(100vw - 1.5rem);
+  translate: -100% 0;
+  min-height: 2.75rem;
+  padding-inline: 1.1rem;
+  border-radius: 2rem;
+  background: #0d0c12d9;
+  white-space: nowrap;
+}
 
 .when { color: #f0b95a; font: italic 1.25rem var(--font-heading) }
 .tip { color: #b9bdd6 }
@@ -34,6 +48,9 @@ text { fill: #37242c; font: 700 24px var(--font-heading); text-anchor: middle }
 
 @media (max-aspect-ratio: 5 / 4) {
   .outdoors svg { position: static; order: 1; align-self: end; height: 48dvh }
+
+  /* More pavement, which keeps the link off the number over the door. */
+  .outdoors > svg { box-sizing: content-box; border-bottom: 3.5rem solid #090a12 }
   .welcome { max-width: 30rem; margin-bottom: 0; font-size: 1rem }
 }
 
@@ -51,5 +68,5 @@ text { fill: #37242c; font: 700 24px var(--font-heading); text-anchor: middle }
   .welcome { gap: 0.35rem; max-width: 30rem; margin-inline: 1.5rem; font-size: 0.9rem }
   .when { font-size: 1rem }
   h1 { font-size: 2rem }
-  .primary, .row button { min-height: 2.75rem; margin-top: 0.25rem }
+  .row button { min-height: 2.75rem; margin-top: 0.25rem }
 }

@@ -41,15 +41,22 @@ pub view Street() {
           <Icon name={icons.headphones}/>
           "{found} of 5 found {kind}. Put on headphones to go back in."
         </p>
-        <div class="row">
-          <button class="primary" autofocus on.click={carry_on()}>"Carry on"</button>
-          <button on.click={go_in()}>"Start again"</button>
-        </div>
-      } else {
-        <button class="primary" autofocus on.click={go_in()}>
-          <Icon name={icons.headphones}/>"Put on headphones and go in"
-        </button>
       }
+      <div class="row">
+        // It's the same button on every street, since a new one would take the focus.
+        <button
+          class="primary"
+          autofocus
+          on.click={if night.remembered is none { go_in() } else { carry_on() }}
+        >
+          if night.remembered is none {
+            <Icon name={icons.headphones}/>"Put on headphones and go in"
+          } else {
+            "Carry on"
+          }
+        </button>
+        if night.remembered is not none { <button on.click={go_in()}>"Start again"</button> }
+      </div>
       <button class="link" on.click={night.choose_another_house()}>"Try another house"</button>
     </div>
   </section>
