@@ -39,6 +39,7 @@ pub const at_minas_door = Bookmark {
 }
 
 pub const all_but_mina = Bookmark { ..at_minas_door, visited: [0, 279, 168, 213, 259, 1, 2] }
+pub const all_five = Bookmark { ..all_but_mina, visited: all_but_mina.visited + [92] }
 
 pub fn store_night(tab: BrowserTab, night: Bookmark) {
   tab.store(

@@ -1,6 +1,10 @@
-import test_tabs { css, wait }
+import test_tabs { BrowserTab, css, wait }
 import ../music/player { Player }
-import ./driver { enter, find_everyone, house, place, text_of, walk_to_room }
+import ../play/bookmark { Bookmark }
+import ./driver {
+  all_five, carry_on_from, enter, find_everyone, house, middle_of, place, press_at, text_of,
+  walk_to_room, windows,
+}
 
 with test_tabs
 
@@ -69,4 +73,52 @@ test "a finished night carries on indoors, and its result is the same word for w
   tab.click("Try another house")
   tab.reload()
   expect tab.has_text(css(".so-far"), "0 of 5 found") and tab.address() != "/?house=12"
+}
+
+fn shows_the_result(tab: BrowserTab) -> Bool {
+  tab.is_visible("You found the band at 12 Cadence Street in 0:00, and opened 0 doors.")
+}
+
+fn finished(is_power_cut: Bool) -> BrowserTab {
+  carry_on_from(if is_power_cut { all_five } else { Bookmark { ..all_five, sleepers: [] } })
+}
+
+test "going up with two presses on one spot shows the result, and one press then leaves" {
+  set_time_limit(5m)
+  is_power_cut = each(false, true)
+  tab = finished(is_power_cut)
+  for (width, height) in windows {
+    tab.resize(width, height)
+    spot = middle_of(tab, encore)
+    press_at(tab, spot)
+    wait(500ms)
+    press_at(tab, spot)
+    expect shows_the_result(tab)
+    wait(2s)
+    tab.click("Go back inside")
+  }
+
+  tab.click(encore)
+  wait(2s)
+  tab.click("Try another house")
+  expect tab.is_visible("0 of 5 found") and tab.address().ends_with("&power=cut") == is_power_cut
+}
+
+test "going up with the same key twice shows the result, and either button is then a key away" {
+  set_time_limit(5m)
+  tab = finished(each(false, true))
+  for key in ["enter", "space"] {
+    for pause in [100ms, 2s] {
+      tab.press_in(encore, key)
+      wait(pause)
+      tab.press(key)
+      expect shows_the_result(tab)
+      for _ in 0..2 { tab.press("tab") }
+      tab.press(key)
+    }
+  }
+
+  tab.press_in(encore, "enter")
+  for key in ["tab", "enter"] { tab.press(key) }
+  expect tab.is_visible("0 of 5 found")
 }
