@@ -2,7 +2,7 @@ import test_tabs { BrowserTab, css, wait }
 import ../music/player { Player }
 import ../play/bookmark { Bookmark }
 import ./driver {
-  all_five, carry_on_from, enter, find_everyone, house, middle_of, place, press_at, text_of,
+  Spot, all_five, carry_on_from, enter, find_everyone, house, middle_of, place, press_at, text_of,
   walk_to_room, windows,
 }
 
@@ -121,4 +121,44 @@ test "going up with the same key twice shows the result, and either button is th
   tab.press_in(encore, "enter")
   for key in ["tab", "enter"] { tab.press(key) }
   expect tab.is_visible("0 of 5 found")
+}
+
+test "wherever the way up is pressed, repeating that within a second changes nothing on the roof" {
+  set_time_limit(10m)
+  tab = finished(each(false, true))
+  (width, height) = each((568, 320), (667, 375), (375, 553), (390, 664), (700, 460))
+  tab.resize(width, height)
+  for (across, down) in [(0.1, 0.5), (0.35, 0.1), (0.5, 0.9), (0.7, 0.2), (0.9, 0.6)] {
+    box = tab.bounding_box(encore)
+    (x, y) = (box.x + box.width * across, box.y + box.height * down)
+    press_at(tab, Spot { x, y })
+    before = tab.screen()
+
+    // A finger never lands on quite the same pixel.
+    for (pause, slip) in [(950ms, 0.0), (400ms, 12.0), (950ms, -12.0)] {
+      wait(pause)
+      press_at(tab, Spot { x: x + slip, y: y + slip })
+      expect tab.screen() == before
+    }
+
+    wait(1100ms)
+    tab.click("Go back inside")
+    expect place(tab) == "Floor 4, hall"
+  }
+}
+
+test "however often the key that went up is repeated, nothing on the roof changes or moves" {
+  set_time_limit(5m)
+  tab = finished(true)
+  tab.resize(480, 280)
+  key = each("enter", "space")
+  tab.press_in(encore, key)
+  before = (tab.screen(), tab.bounding_box(css("h1")))
+  for pause in [0ms, 400ms, 1s, 10s] {
+    wait(pause)
+    tab.key_down(key)
+    tab.key_repeat(key)
+    tab.key_up(key)
+    expect (tab.screen(), tab.bounding_box(css("h1"))) == before
+  }
 }
