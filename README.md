@@ -33,6 +33,10 @@ door. If a route goes both down and up, they name the last floor or flight that 
 On each trip to the roof, the band swells over three seconds from what you were hearing. Going back
 inside or to another house gives the indoor mix at once. The roof has the same Volume as indoors.
 
+Repeating the press that went up does nothing on the roof. The focus is on its heading, a Tab away
+from the buttons. The spot that was pressed, to 32 pixels all round, takes no press until it's been
+left alone for a second. The rest of the roof works at once.
+
 There are 999 houses, and a link such as `?house=12` always leads to the same one. The street's
 **Try another house** stays in the window's corner and keeps the focus, so the same press always
 shows another street. On a street that has just been loaded, Enter goes in or carries on.

@@ -7,6 +7,25 @@ import ./results { Best, clock_text, woken_text }
 import ./skyline { Skyline }
 import ./volume { Volume }
 
+// Where the way up was just pressed, in pixels from the window's corner.
+var pressed_spot: (F64, F64)? = none
+
+pub fn go_up(press: PointerEvent) {
+  night.go_to_the_roof()
+
+  // A click that comes from a key has no count, and no spot.
+  if press.click_count > 0 { shield(press.client_x, press.client_y) }
+}
+
+// Any of the roof's controls may be drawn under that press, so its spot is covered for a second.
+action shield(x: F64, y: F64) {
+  restart if running
+
+  @pressed_spot = (x, y)
+  await sleep(1s)
+  @pressed_spot = none
+}
+
 pub view Roof() {
   doors = night.doors_tried.size.with_noun("door", "doors")
   time = clock_text(night.outcome.seconds)
@@ -23,7 +42,8 @@ pub view Roof() {
       <Players/>
     </svg>
     <div class="ending" class.long={night.is_power_cut}>
-      <h1>"All together now"</h1>
+      // With the focus here, the key that led up neither presses a button nor scrolls.
+      <h1 tabindex="-1" autofocus on.keydown.space.prevent={}>"All together now"</h1>
       <p>
         "You found the band at {night.house.number} Cadence Street in {time}, and opened {doors}."
       </p>
@@ -34,7 +54,6 @@ pub view Roof() {
       <div class="row">
         <button
           class="primary"
-          autofocus
           on.click={
             night.choose_power_cut(night.is_power_cut)
             night.choose_another_house()
@@ -47,6 +66,9 @@ pub view Roof() {
       </div>
       <div class="volume"><Volume/></div>
     </div>
+    if @pressed_spot is some((x, y)) {
+      <div class="shield" style.left="{x}px" style.top="{y}px" on.pointerdown={shield(x, y)}></div>
+    }
   </section>
 }
 

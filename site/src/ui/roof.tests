@@ -80,7 +80,9 @@ fn shows_the_result(tab: BrowserTab) -> Bool {
 }
 
 fn finished(is_power_cut: Bool) -> BrowserTab {
-  carry_on_from(if is_power_cut { all_five } else { Bookmark { ..all_five, sleepers: [] } })
+  tab = carry_on_from(if is_power_cut { all_five } else { Bookmark { ..all_five, sleepers: [] } })
+  tab.set_frame_rate(1)
+  tab
 }
 
 test "going up with two presses on one spot shows the result, and one press then leaves" {

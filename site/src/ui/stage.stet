@@ -10,6 +10,7 @@ import ./band
 import ./controls
 import ./night
 import ./readout { Readout }
+import ./roof
 import ./warnings { Warnings }
 
 const eye_height = 1.55
@@ -77,7 +78,7 @@ pub view Stage() {
       if night.is_power_cut { <Warnings/> }
     </header>
     if night.notes.is_complete() {
-      <button class="primary encore" on.click={night.go_to_the_roof()}>
+      <button class="primary encore" on.click={roof.go_up(event)}>
         "That's all five. Go up to the roof"
       </button>
     }
