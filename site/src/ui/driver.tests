@@ -90,6 +90,17 @@ pub fn press_at(tab: BrowserTab, spot: Spot) {
   tab.pointer_up()
 }
 
+// Whether all of it is in a window of this size, as the page is now scrolled.
+pub fn is_in_sight(tab: BrowserTab, target: Str, width: Int, height: Int) -> Bool {
+  box = tab.bounding_box(target)
+  0.0 <= box.x <= F64(width) - box.width and 0.0 <= box.y <= F64(height) - box.height
+}
+
+pub fn scroll_down(tab: BrowserTab, pixels: F64) {
+  tab.scroll_by(css("main"), 0.0, pixels)
+  wait(200ms)
+}
+
 pub fn text_of(tab: BrowserTab, selector: Str) -> Text { tab.texts(css(selector)).join(" | ") }
 pub fn place(tab: BrowserTab) -> Text { text_of(tab, ".place") }
 

@@ -1,7 +1,8 @@
-import test_tabs { BrowserTab, becomes_true, css, wait }
+import test_tabs { BrowserTab, becomes_true, css, open_tab, wait }
 import ../play/bookmark { Bookmark, Stance }
 import ./driver {
-  all_but_mina, at_minas_door, carry_on_from, enter, hold, place, reload_and, text_of,
+  all_but_mina, at_minas_door, carry_on_from, enter, hold, is_in_sight, place, reload_and,
+  scroll_down, store_night, text_of,
 }
 
 with test_tabs
@@ -100,4 +101,25 @@ test "once the fifth player is found, nobody stirs or wakes" {
   hold(tab, "w", 500ms)
   expect tab.is_visible("5 of 5 found")
   always(() => warnings(tab) == "", () => wait(9s))
+}
+
+test "on an upright phone, scrolling the street or the night hides no picture and no warning" {
+  set_time_limit(5m)
+  (width, height, is_fresh) = each((375, 553, true), (390, 664, false))
+  tab = open_tab("/?house=12&power=cut")
+  tab.resize(width, height)
+  tab.set_frame_rate(10)
+  if not is_fresh { store_night(tab, all_but_mina) }
+  scroll_down(tab, 2000.0)
+  tab.click(if is_fresh { "Put on headphones and go in" } else { "Carry on" })
+  wait(200ms)
+  expect is_in_sight(tab, css("canvas"), width, height)
+
+  if is_fresh { hold(tab, "w", 1500ms) }
+  tab.press("e")
+  scroll_down(tab, 2000.0)
+  expect tab.bounding_box(css("canvas")).y < -F64(height) / 2.0
+  expect warnings(tab) == stirring and is_in_sight(tab, css(".warnings p"), width, height)
+  wait(8s)
+  expect warnings(tab) == "You woke 3A" and is_in_sight(tab, css(".warnings p"), width, height)
 }
