@@ -1,7 +1,7 @@
 import test_tabs { BrowserTab, becomes_true, css, open_tab, wait }
 import ../play/bookmark { Bookmark, Stance }
 import ./driver {
-  all_but_mina, at_minas_door, carry_on_from, enter, hold, is_in_sight, place, reload_and,
+  all_but_mina, all_five, at_minas_door, carry_on_from, enter, hold, is_in_sight, place, reload_and,
   scroll_down, store_night, text_of,
 }
 
@@ -122,4 +122,51 @@ test "on an upright phone, scrolling the street or the night hides no picture an
   expect warnings(tab) == stirring and is_in_sight(tab, css(".warnings p"), width, height)
   wait(8s)
   expect warnings(tab) == "You woke 3A" and is_in_sight(tab, css(".warnings p"), width, height)
+}
+
+// The last two are so short that the roof scrolls too, and what's beside the picture doesn't fit.
+const scrolling_windows = [(320, 568), (390, 844), (700, 900), (280, 300), (568, 200)]
+
+test "every way of going indoors shows the whole picture, however the screen before was scrolled" {
+  set_time_limit(5m)
+  (width, height) = each(scrolling_windows)
+  tab = open_tab("/?house=12")
+  tab.resize(width, height)
+  tab.set_frame_rate(2)
+  store_night(tab, all_five)
+  for way_in in [
+    "Carry on",
+    "Go back inside",
+    "Try another house",
+    "Start again",
+    "Put on headphones and go in",
+  ] {
+    match way_in {
+      "Go back inside" | "Try another house" => tab.press_in(css(".encore"), "enter")
+      "Start again" => tab.reload()
+      "Put on headphones and go in" => tab.visit("/?house=12")
+      else => {}
+    }
+
+    tab.focus(way_in)
+    scroll_down(tab, 2000.0)
+    tab.press("enter")
+    expect is_in_sight(tab, css("canvas"), width, height)
+  }
+}
+
+test "a warning is in sight wherever the night is scrolled to, and clear of the picture's words" {
+  set_time_limit(5m)
+  (width, height) = each(scrolling_windows)
+  tab = carry_on_from(at_minas_door)
+  tab.resize(width, height)
+  tab.press("e")
+  for words in tab.bounding_boxes(css(".place, .tips")) {
+    expect not words.overlaps(tab.bounding_box(css(".warnings p")))
+  }
+
+  for _ in 0..8 {
+    expect warnings(tab) == stirring and is_in_sight(tab, css(".warnings p"), width, height)
+    scroll_down(tab, 130.0)
+  }
 }
