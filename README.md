@@ -22,6 +22,8 @@ Listening for a player turns them up and the others down, and shows how their so
 you. **Ears only** hides those hints. The plan marks each player you've found, and draws the routes
 that one of them is heard by.
 
+Every way of going indoors begins with the whole picture on the screen.
+
 In a window under 1200 pixels wide or 720 high, **Show the plan** fills the window with it, and a
 tap anywhere or Escape puts it away. The band and the clock go on meanwhile. If the window is wide,
 floors 2 and 1 are to the right of 4 and 3. Names there are in type of at least 11 pixels from 667
@@ -64,6 +66,7 @@ furniture.
 - Eight seconds of that without a break wakes them, and so does walking into their room. They bang
   on the pipes, which is heard alike all over the house, and the screen names their apartment for
   five seconds. They then stay awake and silent.
+- Both warnings stay in sight, however the page is scrolled.
 
 **The locks.** A neighbor who wakes locks their front doors, which are the one or two between their
 apartment and the hall. One that's open swings shut, with the usual sound, however far off it is.

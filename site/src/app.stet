@@ -55,6 +55,9 @@ view Page() {
 view Indoors() {
   var is_plan_large = false
 
+  // The street or the roof may have been scrolled.
+  task show_the_picture { Window.scroll("html", 0, 0) }
+
   <Stage/>
   <Lineup/>
   <aside>

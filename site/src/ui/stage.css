@@ -26,6 +26,7 @@ header {
 
 .place { margin: 0; font: italic 1.25rem var(--font-heading); text-shadow: 0 1px 6px #000 }
 .greeting { flex-basis: 100%; display: grid; justify-content: center }
+.under-greeting { flex-basis: 100% }
 
 .greeting p {
   margin: 0;
@@ -48,4 +49,10 @@ header {
 
 @media (max-width: 60rem) {
   .door { inset: auto 1rem 4.4rem auto; translate: none; min-height: 2.75rem }
+}
+
+/* Here the page scrolls. With no top of their own, the warnings stay where they'd have begun. */
+@media (max-width: 44rem) and (orientation: portrait) {
+  .under-greeting :global(.warnings) { position: fixed; inset-inline: 1rem }
+  header:has(:global(.warnings p)) { z-index: 3 }
 }

@@ -75,7 +75,7 @@ pub view Stage() {
         <Tips/>
       }
       <Greeting/>
-      if night.is_power_cut { <Warnings/> }
+      if night.is_power_cut { <div class="under-greeting"><Warnings/></div> }
     </header>
     if night.notes.is_complete() {
       <button class="primary encore" on.click={roof.go_up(event)}>

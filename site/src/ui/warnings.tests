@@ -115,7 +115,11 @@ test "on an upright phone, scrolling the street or the night hides no picture an
   wait(200ms)
   expect is_in_sight(tab, css("canvas"), width, height)
 
-  if is_fresh { hold(tab, "w", 1500ms) }
+  if is_fresh {
+    hold(tab, "w", 1500ms)
+    hold(tab, "d", 200ms)
+  }
+
   tab.press("e")
   scroll_down(tab, 2000.0)
   expect tab.bounding_box(css("canvas")).y < -F64(height) / 2.0
