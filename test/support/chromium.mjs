@@ -6,9 +6,13 @@ import { mkdtemp, readFile, rm } from "node:fs/promises"
 import { createServer } from "node:http"
 import { tmpdir } from "node:os"
 import { join } from "node:path"
+import { setTimeout as sleep } from "node:timers/promises"
 
-async function serve(site) {
+async function serve(site, connection) {
   const server = createServer(async (request, response) => {
+    const { isDown, delay } = connection
+    await sleep(delay)
+    if (isDown) return request.socket.destroy()
     const path = request.url.split("?")[0]
     const body = await readFile(join(site, path === "/" ? "index.html" : path)).catch(() => null)
     const type = /\.m?js$/.test(path) ? "text/javascript" : "text/html"
@@ -44,8 +48,10 @@ async function evaluate(send, expression) {
 }
 
 // Gives `steps` the site's address, and functions that send a blank tab commands or run code in it.
+// They can also change `connection`, since Chromium's offline mode leaves out the audio thread.
 export async function withTab(site, steps) {
-  const server = await serve(site)
+  const connection = { isDown: false, delay: 0 }
+  const server = await serve(site, connection)
   const profile = await mkdtemp(join(tmpdir(), "band-"))
   const flags = ["--headless", "--remote-debugging-pipe", `--user-data-dir=${profile}`]
 
@@ -64,7 +70,7 @@ export async function withTab(site, steps) {
     const { sessionId } = await send("Target.attachToTarget", { targetId, flatten: true })
     const address = `http://127.0.0.1:${server.address().port}`
     const sendToTab = (method, params = {}) => send(method, params, sessionId)
-    await steps({ send: sendToTab, run: expression => evaluate(sendToTab, expression), address })
+    await steps({ send: sendToTab, run: expression => evaluate(sendToTab, expression), address, connection })
   } finally {
     send("Browser.close")
     await exited
