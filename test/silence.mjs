@@ -1,0 +1,92 @@
+#!/usr/bin/env node
+// Wherever the page has no sound for want of a connection, it says so, and any press mends it.
+import assert from "node:assert/strict"
+import { setTimeout as sleep } from "node:timers/promises"
+import { withTab } from "./support/chromium.mjs"
+import { atMinasDoor, finished, outage } from "./support/outage.mjs"
+
+const windows = [[320, 568], [375, 553], [390, 664], [568, 320], [667, 375], [844, 390], [1366, 625], [1280, 800]]
+const sleepers = ["snoring", "snoring", "snoring"]
+
+await withTab(process.env.SITE, async tab => {
+  const { send, run, connection } = tab
+  const { activate, carryOn, expectMessage, expectSoon, listen, middleOf, resize, tap } = await outage(tab)
+
+  async function click(selector) {
+    const at = { ...await middleOf(selector), button: "left", clickCount: 1 }
+    for (const type of ["mousePressed", "mouseReleased"]) await send("Input.dispatchMouseEvent", { type, ...at })
+  }
+
+  async function pressIn(selector) {
+    await run(`document.querySelector("${selector}").focus()`)
+    const key = { key: "ArrowRight", code: "ArrowRight", windowsVirtualKeyCode: 39 }
+    for (const type of ["keyDown", "keyUp"]) await send("Input.dispatchKeyEvent", { type, ...key })
+  }
+
+  async function expectMessageAtEitherEnd(where) {
+    for (const top of [5000, 0]) {
+      await run(`scrollTo(0, ${top})`)
+      await expectMessage(`${where}, scrolled to ${top}`)
+    }
+  }
+
+  for (const [width, height] of windows) {
+    const size = `at ${width} by ${height}`
+    await resize(width, height)
+    await carryOn({ ...atMinasDoor, sleepers }, { isDown: true })
+    await activate(".door")
+    await expectSoon("a warning", `!!document.querySelector(".warnings p")`)
+    await expectMessageAtEitherEnd(`beside a warning ${size}`)
+    await activate(".show-plan")
+    await expectMessage(`on the large plan ${size}`)
+
+    await carryOn({ ...finished, sleepers }, { isDown: true })
+    await expectMessageAtEitherEnd(`with all five found ${size}`)
+    await activate(".encore")
+    await expectMessageAtEitherEnd(`on the roof ${size}`)
+    await activate(".ending .primary")
+    await expectMessage(`in the next house ${size}`)
+  }
+
+  // Each has the buttons that lead to a screen, and a press to make there.
+  await resize(667, 375)
+  for (const [way, press, selector] of [
+    [[], pressIn, ".stage"],
+    [[], pressIn, "[type=range]"],
+    [[], tap, ".pad button"],
+    [[".show-plan"], pressIn, "dialog button"],
+    [[".show-plan"], click, "dialog"],
+    [[".encore"], tap, "[role=alert]"],
+    [[".encore"], click, ".ending .primary"],
+    [[".encore", ".ending .primary"], click, "canvas"],
+  ]) {
+    console.log(...way, press.name, selector)
+    await carryOn(finished, { isDown: true })
+    for (const button of way) await activate(button)
+    await sleep(400)
+    connection.isDown = false
+    await press(selector)
+    await listen(0.2)
+  }
+
+  // A request may be slow to fail, and the connection back by then.
+  await carryOn(finished, { isDown: true })
+  await sleep(600)
+  connection.delay = 1500
+  await tap("canvas")
+  await sleep(700)
+  Object.assign(connection, { isDown: false, delay: 0 })
+  await tap("canvas")
+  await listen(0.2)
+
+  // What was done in the silence isn't heard when it's over.
+  const heard = []
+  for (const presses of [0, 2]) {
+    await carryOn(atMinasDoor, { isDown: true })
+    for (let i = 0; i < presses; i++) await activate(".door")
+    connection.isDown = false
+    await tap("canvas")
+    heard.push(await listen(1))
+  }
+  assert(Math.abs(heard[1] - heard[0]) < 0.3, `expected no late door, but heard ${heard} dB`)
+})
