@@ -39,6 +39,12 @@ Repeating the press that went up does nothing on the roof. The focus is on its h
 from the buttons. The spot that was pressed, to 32 pixels all round, takes no press until it's been
 left alone for a second. The rest of the roof works at once.
 
+Starting the sound takes one more request, which is made as you go in. If the sound doesn't start, a
+message says so indoors, on the large plan and on the roof, until the band is playing. Any key, click
+or tap tries again, with the night as it was. The message names the connection if that request
+failed, and otherwise the browser. On an upright phone it's a bar along the top of the window, which
+the page scrolls under.
+
 There are 999 houses, and a link such as `?house=12` always leads to the same one. The street's
 **Try another house** stays in the window's corner and keeps the focus, so the same press always
 shows another street. On a street that has just been loaded, Enter goes in or carries on.
@@ -280,8 +286,9 @@ test/listen.mjs measures the built page's real output in each ear, and as a door
 test/night.mjs listens on the roof and in the next house, and checks that a key or a click resumes
 sound that the browser has paused. test/roof.mjs measures the swell, and the silence at no volume
 before and after a reload. test/sleepers.mjs measures a snore, the pipes and the quiet that follows.
-test/locks.mjs measures a rattle, and a door that swings shut. test/keys.mjs presses the number
-keys. Nobody has yet judged the sound by listening.
+test/locks.mjs measures a rattle, and a door that swings shut. test/reconnect.mjs and
+test/silence.mjs drop the connection, look for the message, and get the sound back. test/keys.mjs
+presses the number keys. Nobody has yet judged the sound by listening.
 
 ## Working on it
 

@@ -73,10 +73,10 @@ await withTab(process.env.SITE, async tab => {
   await carryOn(finished, { isDown: true })
   await sleep(600)
   connection.delay = 1500
-  await tap("canvas")
+  await tap("h1")
   await sleep(700)
   Object.assign(connection, { isDown: false, delay: 0 })
-  await tap("canvas")
+  await tap("h1")
   await listen(0.2)
 
   // What was done in the silence isn't heard when it's over.
@@ -85,7 +85,7 @@ await withTab(process.env.SITE, async tab => {
     await carryOn(atMinasDoor, { isDown: true })
     for (let i = 0; i < presses; i++) await activate(".door")
     connection.isDown = false
-    await tap("canvas")
+    await tap("h1")
     heard.push(await listen(1))
   }
   assert(Math.abs(heard[1] - heard[0]) < 0.3, `expected no late door, but heard ${heard} dB`)

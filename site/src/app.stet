@@ -7,11 +7,12 @@ import ./ui/night
 import ./ui/plan { LargePlan, Plan }
 import ./ui/roof { Roof }
 import ./ui/settings
+import ./ui/silence { Silence }
 import ./ui/stage { Stage }
 import ./ui/street { Street }
 import ./ui/volume { Volume }
 
-// Any key or click brings back sound that the browser has paused.
+// Any key or click brings back sound that the browser has paused, or that didn't start.
 fn keep_playing() {
   if night.phase != :street { band.wake() }
 }
@@ -69,9 +70,9 @@ view Indoors() {
     if @is_plan_large {
       <LargePlan on.close={@is_plan_large = false}/>
     } else {
+      <Silence/>
       <Plan sheet={:tall}/>
     }
-    if band.is_unavailable { <p role="alert">"This browser wouldn't start the sound."</p> }
     <footer>
       // After a click, the arrows go on walking.
       <Volume on.click={Window.focus("stage")}/>

@@ -12,7 +12,13 @@ import ./settings
 var audio: AudioContext? = none
 var seconds = 0.0
 
-pub var is_unavailable = false
+// Why the sound didn't start, from then until it's playing.
+pub type Trouble = connection | browser
+
+pub var trouble: Trouble? = none
+
+// Whether there's been a key, a click or a tap since the one that made `audio`.
+var was_asked_again = false
 
 live music = arranger.arrange(night.house.number)
 pub live beats = @seconds * F64(@music.tempo) / 60.0
@@ -29,44 +35,57 @@ task keep_time {
   }
 }
 
-// Starts the sound, or resumes it if the browser has paused it, as for a phone call.
+// Starts the sound, tries it again, or resumes it if the browser has paused it, as for a phone
+// call.
 pub action wake() {
   restart if running
 
+  @was_asked_again = @audio is not none
   if @audio is none and window.supports("AudioContext") {
     @audio = AudioContext(latency_hint: :balanced)
   }
 
   context = @audio else {
-    @is_unavailable = true
+    @trouble = :browser
     return
   }
 
   if context.state != :running {
-    await context.resume() catch _ { @is_unavailable = true }
+    await context.resume() catch _ {
+      if context.state != :closed { @trouble = :browser }
+    }
   }
 }
 
 task perform {
   run while @audio is not none and night.phase != :street
-  restart on night.house.number
+  restart on @audio, night.house.number
 
   context = @audio else return
-  @is_unavailable = false
-  await play(context)
-  @is_unavailable = true
+  @trouble = await play(context)
+
+  // A context never asks again for a script that it failed to load, so each try needs a new one.
+  // The pause keeps a held key from making dozens a second.
+  await sleep(300ms)
+  await context.close() catch _ {}
+  @audio = none
+  if @was_asked_again { wake() }
 }
 
 // Returns only if the engine can't be started.
-fn play(context: AudioContext) {
-  rate = SampleRate.of(context.sample_rate.to_int_clamped()) else return
+fn play(context: AudioContext) -> Trouble {
+  if not context.supports("audioWorklet") { return :browser }
+  rate = SampleRate.of(context.sample_rate.to_int_clamped()) else return :browser
   (score, sleepers) = (@music, night.sleepers.size)
   var (node, kept) = await sound.keep(
     context,
     () => Engine(score, rate, sleepers: sleepers),
     Engine.fill,
     channels: 2,
-  ) else return
+  ) else return :connection
+
+  // It's too late for the noises that were made in the silence.
+  if @trouble is not none { _ = night.take_effects() }
   amplifier = GainNode(context, gain: 0)
   node.connect(amplifier)
   amplifier.connect(context.destination)
@@ -74,6 +93,7 @@ fn play(context: AudioContext) {
   // This is by the sound's own clock, so a swell waits for as long as the browser pauses the sound.
   var came_up_at: F64? = none
   loop {
+    if context.state == :running { @trouble = none }
     gain = (F64(settings.volume) / 100.0).powi(2)
     amplifier.gain.set_target_at_time(gain, context.current_time, 0.05)
     came_up_at = if night.phase == :roof { came_up_at else context.current_time } else { none }

@@ -20,6 +20,7 @@
   transition: none;
 }
 
+.large-plan:has(:global(.silence)) { grid-template-rows: auto minmax(0, 1fr) auto }
 .large-plan .plan { grid-column: 1 / -1; height: 100%; margin: 0 }
 .large-plan .legend { margin: 0 0 0 1rem }
 .large-plan button { min-height: 44px; margin: 4px 8px 8px }

@@ -9,6 +9,7 @@ import ./band
 import ./blueprint { Sheet }
 import ./controls
 import ./night
+import ./silence { Silence }
 import ./warnings { Warnings }
 
 // The plan shows the routes from one player, but never from one who hasn't been found.
@@ -56,6 +57,7 @@ pub view LargePlan(on.close) {
     on.keyup={controls.key_up(event)}
     on.pointerup={band.wake()}
   >
+    <Silence/>
     <Plan sheet={@sheet}/>
     if night.is_power_cut { <div class="over-legend"><Warnings/></div> }
     <button on.click={on.close()}>"Close"</button>

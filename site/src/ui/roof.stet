@@ -4,6 +4,7 @@ import ./band
 import ./lineup { Figure }
 import ./night
 import ./results { Best, clock_text, woken_text }
+import ./silence { Silence }
 import ./skyline { Skyline }
 import ./volume { Volume }
 
@@ -66,6 +67,7 @@ pub view Roof() {
       </div>
       <div class="volume"><Volume/></div>
     </div>
+    <Silence/>
     if @pressed_spot is some((x, y)) {
       <div class="shield" style.left="{x}px" style.top="{y}px" on.pointerdown={shield(x, y)}></div>
     }

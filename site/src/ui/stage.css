@@ -55,4 +55,5 @@ header {
 @media (max-width: 44rem) and (orientation: portrait) {
   .under-greeting :global(.warnings) { position: fixed; inset-inline: 1rem }
   header:has(:global(.warnings p)) { z-index: 3 }
+  .under-silence { top: 3rem }
 }

@@ -67,7 +67,7 @@ fn shot(width: F64, height: F64) -> Shot {
 pub view Stage() {
   <section class="stage" id="stage" tabindex="-1">
     <Picture/>
-    <header>
+    <header class.under-silence={band.trouble is not none}>
       <p class="place" aria-live="polite">{night.house.place_name(night.cell)}</p>
       if night.hinted is some(player) {
         <Readout player={player}/>
