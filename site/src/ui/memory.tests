@@ -1,5 +1,8 @@
 import test_tabs { BrowserTab, becomes_true, css, open_blank_tab, open_tab, wait }
-import ./driver { enter, hold, house, place, reload_and, text_of, walk_to_room, you }
+import ./driver {
+  all_but_mina, at_minas_door, carry_on_from, enter, hold, house, place, reload_and, text_of,
+  walk_to_room, you,
+}
 
 with test_tabs
 
@@ -176,6 +179,43 @@ test "while two tabs both walk, the night that's kept is the one that was gone i
   first.press("e")
   expect first.count(css(".doorway.open")) == 1 and kept(first).open_doors.is_empty()
   expect kept(first).seconds_searching > 0.5
+}
+
+fn second_tab(number: Int, way_in: Str) -> BrowserTab {
+  tab = open_tab("/?house={number}")
+  tab.resize(800, 520)
+  tab.set_frame_rate(10)
+  tab.click(way_in)
+  tab
+}
+
+fn find_mina_and_reload(tab: BrowserTab) {
+  tab.press("e")
+  hold(tab, "w", 500ms)
+  tab.reload()
+}
+
+test "a step in either tab makes its night the one that's kept, but a neighbor's waking doesn't" {
+  set_time_limit(5m)
+  first = carry_on_from(at_minas_door)
+  first.press("e")
+  second = second_tab(9, fresh)
+  second.hide()
+  first.set_frame_rate(8)
+  always(() => kept(first).house == 9, () => wait(10s))
+  hold(first, "s", 200ms)
+  expect kept(first).house == 12 and kept(first).sleepers == [:awake, :snoring, :snoring]
+  second.show()
+  hold(second, "w", 200ms)
+  expect kept(first).house == 9
+}
+
+test "a tab is saved again once it's played in, after a second tab has come and gone" {
+  set_time_limit(5m)
+  first = carry_on_from(all_but_mina)
+  second_tab(12, "Carry on").close()
+  find_mina_and_reload(first)
+  expect first.has_text(css(".so-far"), "5 of 5 found")
 }
 
 test "a tab that slept on the street carries on from the newest night" {
