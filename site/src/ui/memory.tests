@@ -1,7 +1,8 @@
 import test_tabs { BrowserTab, becomes_true, css, open_blank_tab, open_tab, wait }
+import ../play/bookmark { Stance }
 import ./driver {
-  all_but_mina, at_minas_door, carry_on_from, enter, hold, house, place, reload_and, text_of,
-  walk_to_room, you,
+  all_but_mina, all_five, at_minas_door, carry_on_from, enter, hold, house, place, reload_and,
+  text_of, walk_to_room, you,
 }
 
 with test_tabs
@@ -216,6 +217,100 @@ test "a tab is saved again once it's played in, after a second tab has come and 
   second_tab(12, "Carry on").close()
   find_mina_and_reload(first)
   expect first.has_text(css(".so-far"), "5 of 5 found")
+}
+
+// What a listener can do in a night, and whether that makes it the one that's kept.
+table Act     | is_playing: Bool {
+  wait        | false
+  come_back   | false
+  turn        | false
+  look_round  | false
+  listen_for  | false
+  show_plan   | false
+  set_volume  | false
+  go_up       | false
+  go_back_in  | true
+  walk        | true
+  side_step   | true
+  hold_arrow  | true
+  door_key    | true
+  door_button | true
+}
+
+fn perform(tab: BrowserTab, act: Act) {
+  match act {
+    :wait => wait(1s)
+    :come_back => {
+      tab.hide()
+      tab.show()
+    }
+    :turn => hold(tab, "left", 100ms)
+    :look_round => tab.drag(css("canvas"), "Turn left")
+    :listen_for => tab.press("2")
+    :show_plan => {
+      tab.click("Show the plan")
+      tab.press("escape")
+    }
+    :set_volume => tab.type("Volume", "40")
+    :go_up => tab.press_in(css(".encore"), "enter")
+    :go_back_in => tab.click("Go back inside")
+    :walk => hold(tab, "s", 100ms)
+    :side_step => hold(tab, "a", 100ms)
+    :hold_arrow => {
+      tab.hover("Walk forward")
+      tab.pointer_down()
+      wait(100ms)
+      tab.pointer_up()
+    }
+    :door_key => tab.press("e")
+    :door_button => tab.click(css(".door"))
+  }
+}
+
+// The other night is written as a frozen tab would find it, by a clock that's since been set back.
+test "only going in, walking or working a door replaces another tab's night, and it does at once" {
+  set_time_limit(5m)
+  tab = carry_on_from(all_five)
+  for year, act in Act.all {
+    other = written_by_hand.replace("2999", "{3000 + year}")
+    tab.store(:local, "night", other, is_heard: false)
+    perform(tab, act)
+    if not act.is_playing { wait(600ms) }
+    expect (act, tab.stored(:local, "night") != other) == (act, act.is_playing)
+  }
+}
+
+test "of three tabs, the one played last is kept, and those left alone never overwrite it" {
+  set_time_limit(5m)
+
+  // Each of them finds a night that's dated later than its own clock says.
+  open_blank_tab().store(:local, "night", written_by_hand)
+  numbers = [7, 8, 9]
+  tabs = numbers.map(number => second_tab(number, fresh))
+  for played in [0, 1, 0, 2, 1, 2, 2, 0] {
+    hold(tabs[played], "w", 100ms)
+    always(() => kept(tabs[0]).house == numbers[played], () => wait(600ms))
+  }
+}
+
+test "a door that a neighbor shuts on the listener, or a handle that's rattled, replaces nothing" {
+  set_time_limit(5m)
+
+  // This is in the hall, with one foot in 3A's open doorway.
+  tab = carry_on_from(Bookmark {
+    ..at_minas_door,
+    stance: Stance { cell: 21, x: 3.0, y: 5.95, heading: 3.0 },
+    open_doors: Set<Size>.of([6, 15]),
+    sleepers: [:stirring(7_000_000), :snoring, :snoring],
+  })
+
+  before = you(tab)
+  tab.store(:local, "night", written_by_hand)
+  wait(2s)
+  expect you(tab) != before
+  tab.click("Locked")
+  wait(600ms)
+  expect tab.stored(:local, "night") == written_by_hand
 }
 
 test "a tab that slept on the street carries on from the newest night" {
