@@ -106,11 +106,11 @@ These must always hold:
 
 ## What's remembered
 
-The browser remembers one night, in the house that you last went into: where you stand and face,
-the open doors, who's been found, what's been explored, the time, and the doors counted for the
-result. Of a power cut, it also keeps who's awake and how long each sleeper has been disturbed. A
-reload may lose a second of walking and time, but never a player found, a door worked or a neighbor
-woken.
+The browser remembers one night, the one in which you last went in, walked or worked a door: where
+you stand and face, the open doors, who's been found, what's been explored, the time, and the doors
+counted for the result. Of a power cut, it also keeps who's awake and how long each sleeper has been
+disturbed. A reload may lose a second of walking and time, but never a player found, a door worked
+or a neighbor woken.
 
 - That house's link, or an address that names no valid house, opens on its street. The street says
   what kind of night it is and how many have been found, and offers **Carry on** and **Start
@@ -130,10 +130,19 @@ woken.
 - If what's stored can't be read, or names a place or a door that the house doesn't have, the street
   offers a fresh night. If the browser won't store anything, the page plays on without saying so.
 - Who you were listening for isn't kept, so a night carries on with everyone heard.
-- If several tabs are indoors, only the one that went in last is saved. The others play on, and
-  can't overwrite it. Going back inside from the roof counts as going in.
+- A night in another tab, or one that Back returns to, plays on unsaved until you walk or work a
+  door there. It then replaces the saved one at once, even if the clock has been set back. Going
+  back inside from the roof counts as going in, and walking into a wall as walking.
+- Nothing else replaces the saved night: not being shown again, time passing, what a neighbor does,
+  turning, rattling a locked door or going up to the roof.
 - It's all in the browser's local storage, so a browser that's killed outright, rather than
   reloaded, may lose what it hadn't yet written to disk.
+
+These must always hold:
+
+- Looking at other houses, or going up to the roof, never loses a night.
+- A reload never loses a player found or a door worked in the night last played, and a tab left
+  alone never overwrites that night.
 
 ## The rules, and how they're checked
 
@@ -220,8 +229,10 @@ Sound takes no time to cross the building, so a distant player doesn't lag eithe
   their night is accepted, and has the same routes and mix (play/bookmark.tests). From a spot that's
   accepted, even one written by hand, the highs lead to all five (play/street.tests).
 - Only tested: what the page saves and when, and that it puts the listener, the doors, the time and
-  the sleepers back as they were. So are what the street offers, and two tabs at once
-  (ui/memory.tests and warnings.tests).
+  the sleepers back as they were. So are what the street offers, and which of several tabs is kept
+  (ui/memory.tests and warnings.tests, and test/back.mjs for Back).
+- Only tested: that a repeated press on the street or the roof loses no night (ui/street.tests and
+  roof.tests).
 
 **A power cut can be finished with nobody woken, and closing a door never disturbs anyone.**
 
@@ -235,9 +246,9 @@ Sound takes no time to cross the building, so a distant player doesn't lag eithe
   shut, and that one open apartment disturbs each (neighbors/beds.tests). A simulated listener who
   follows the highs and shuts each door, taking three seconds over it, finds all five and wakes
   nobody (play/tiptoe.tests).
-- Only tested: when the page counts those seconds, and what it says. So is what happens once the
-  power is back: the counting stops, and whoever was woken still counts as woken (ui/warnings.tests
-  and results.tests).
+- Only tested: when the page counts those seconds, what it says, and that it's in sight. So is what
+  happens once the power is back: the counting stops, and whoever was woken still counts as woken
+  (ui/warnings.tests and results.tests).
 - Only tested: outside a sleeper's shut door, the loudest second of a snore is louder than the whole
   band's average. That's measured in the samples for four houses, and estimated from each band's
   gain for all 999 (play/snores.tests).
@@ -313,8 +324,9 @@ The page uses Stet's look, icons and dialog. It leaves out these parts:
 
 - widgets/shortcuts, since walking needs keys that are held, and found by their place on the
   keyboard. The other keys go through the same handler.
-- widgets/toasts, since the notices are captions in the picture, and the warning has to stay for
-  just as long as someone stirs.
+- widgets/toasts, since the notices are captions in the picture. The warning has to stay for just as
+  long as someone stirs, and the message about the sound for as long as there's none, without
+  covering a button.
 - extra/data_table, since the readout is three fixed lines with nothing to sort or filter.
 - extra/zoomable and extra/gestures, since the plan is always shown whole, the arrow keys are
   needed for walking, and a drag only turns the listener.

@@ -19,6 +19,8 @@ pub data Walker { cell: Size, feet: Point, heading: F64, tilt: F64 = 0.0 }
 pub data Intent { forward: F64 = 0.0, sideways: F64 = 0.0, turn: F64 = 0.0 }
 pub Intent is vector
 
+pub fn Intent.is_walking(self) -> Bool { @forward != 0.0 or @sideways != 0.0 }
+
 // The listener starts at the head of the stairs, facing the middle of the building.
 pub fn Walker.new(building: Building) -> Walker {
   is_in_west = building.spot(layout.start).x < grid.columns / 2

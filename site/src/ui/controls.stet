@@ -45,10 +45,10 @@ pub fn key_up(event: KeyEvent) {
 
 pub fn let_go() { @held = Map() }
 
-// A key that's let go in another window is never reported.
+// A key that's let go in another window, or on another page before Back, is never reported.
 task release_on_blur {
   loop {
-    await Window.wait_for(["blur"])
+    await Window.wait_for(["blur", "pagehide"])
     let_go()
   }
 }

@@ -163,31 +163,41 @@ test "if the browser won't store anything, the night is played without a word, a
   expect_fresh_night(tab)
 }
 
-test "while two tabs both walk, the night that's kept is the one that was gone into last" {
-  set_time_limit(5m)
-  first = enter()
-  (number, way_in) = each((9, fresh), (12, "Carry on"), (12, "Start again"))
-  second = open_tab("/?house={number}")
-  second.set_frame_rate(10)
-  second.click(way_in)
-  first.key_down("w")
-  second.key_down("left")
-  for _ in 0..15 {
-    wait(100ms)
-    expect kept(first).house == number and kept(first).stance.cell == 0
-  }
-
-  first.press("e")
-  expect first.count(css(".doorway.open")) == 1 and kept(first).open_doors.is_empty()
-  expect kept(first).seconds_searching > 0.5
-}
-
 fn second_tab(number: Int, way_in: Str) -> BrowserTab {
   tab = open_tab("/?house={number}")
   tab.resize(800, 520)
   tab.set_frame_rate(10)
   tab.click(way_in)
   tab
+}
+
+test "a second tab's night is kept while the first only turns, and until a door is worked there" {
+  set_time_limit(5m)
+  first = carry_on_from(at_minas_door)
+  (number, way_in) = each((9, fresh), (12, "Carry on"), (12, "Start again"))
+  _ = second_tab(number, way_in)
+  facing = kept(first).stance.heading.cos()
+  first.key_down("right")
+  for _ in 0..15 {
+    wait(100ms)
+    expect kept(first).house == number and kept(first).stance.heading.cos().is_near(facing, 1e-6)
+  }
+
+  expect kept(first).seconds_searching > 0.5 and kept(first).open_doors.is_empty()
+  first.press("e")
+  always(() => kept(first).house == 12 and kept(first).open_doors.size == 1, () => wait(1s))
+}
+
+test "while two tabs both walk, the one that stops last is kept" {
+  set_time_limit(5m)
+  first = enter()
+  second = second_tab(9, fresh)
+  (sooner, later, number) = each((first, second, 9), (second, first, 12))
+  later.key_down("w")
+  hold(sooner, "w", 700ms)
+  wait(200ms)
+  later.key_up("w")
+  always(() => kept(first).house == number, () => wait(1s))
 }
 
 fn find_mina_and_reload(tab: BrowserTab) {

@@ -198,6 +198,9 @@ pub fn advance(intent: Intent, seconds: F64) {
   trouble_sleepers(seconds)
   shut_locked_doors()
   if not @notes.visited.has(@cell) { explore() }
+
+  // This goes by the intent, since a door that swings shut can move someone who's standing still.
+  if intent.is_walking() and memory.is_superseded() { memory.replace_with(so_far()) }
 }
 
 fn trouble_sleepers(seconds: F64) {
@@ -303,7 +306,7 @@ pub fn use_door() {
 
   // A door that's shut for less than a frame is still a break.
   trouble_sleepers(0.0)
-  save()
+  memory.replace_with(so_far())
 }
 
 // The handle of a locked door clacks several times, where a latch sounds once.
