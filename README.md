@@ -27,7 +27,8 @@ Every way of going indoors begins with the whole picture on the screen.
 In a window under 1200 pixels wide or 720 high, **Show the plan** fills the window with it, and a
 tap anywhere or Escape puts it away. The band and the clock go on meanwhile. If the window is wide,
 floors 2 and 1 are to the right of 4 and 3. Names there are in type of at least 11 pixels from 667
-by 375, or 360 by 700, upward. A smaller window still gets the whole plan, in smaller type.
+by 375, or 360 by 700, upward. A smaller window still gets the whole plan, in smaller type, as does
+one that also has to say that there's no sound.
 
 The hints name the most telling thing on a route: a floor or a ceiling, or else a wall, stairs or a
 door. If a route goes both down and up, they name the last floor or flight that it crosses.
@@ -40,8 +41,8 @@ from the buttons. The spot that was pressed, to 32 pixels all round, takes no pr
 left alone for a second. The rest of the roof works at once.
 
 Starting the sound takes one more request, which is made as you go in. If the sound doesn't start, a
-message says so indoors, on the large plan and on the roof, until the band is playing. Any key, click
-or tap tries again, with the night as it was. The message names the connection if that request
+message says so indoors, on the large plan and on the roof, until the band is playing. Any key,
+click or tap tries again, with the night as it was. The message names the connection if that request
 failed, and otherwise the browser. On an upright phone it's a bar along the top of the window, which
 the page scrolls under.
 

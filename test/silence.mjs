@@ -89,4 +89,11 @@ await withTab(process.env.SITE, async tab => {
     heard.push(await listen(1))
   }
   assert(Math.abs(heard[1] - heard[0]) < 0.3, `expected no late door, but heard ${heard} dB`)
+
+  // The browser is named when it's the one at fault.
+  for (const source of ["delete BaseAudioContext.prototype.audioWorklet", "delete window.AudioContext"]) {
+    await send("Page.addScriptToEvaluateOnNewDocument", { source })
+    await carryOn(finished, { isDown: false })
+    await expectSoon(`a message after ${source}`, `/no sound.*browser/.test(document.querySelector("[role=alert]")?.textContent)`)
+  }
 })
