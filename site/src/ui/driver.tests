@@ -11,16 +11,34 @@ import ../house/space
 import ../music/player { Player }
 import ../play/bookmark { Bookmark, Stance }
 import ./blueprint { Sheet }
+import ./memory { Memory }
 
 // The stairs are to the left of the start, and 4A is two cells on, to the right.
 pub const house = architect.design(12)
 
-pub fn enter(building: Building = house, is_power_cut: Bool = false) -> BrowserTab {
-  tab = open_tab("/?house={building.number}{if is_power_cut { "&power=cut" } else { "" }}")
+// These are the cells of its halls that have each front door beside them.
+pub const outside_3a = 21
+pub const outside_3e = 27
 
-  // A small window and few frames keep the tests quick.
-  tab.resize(800, 520)
+// Mina is in 4A, a sleeper is in 3A, and the pianist is in 3E.
+pub const minas_door = 6
+pub const door_of_3a = 15
+pub const door_of_3e = 23
+const inside_minas_door = 92
+
+pub const encore = "That's all five. Go up to the roof"
+pub const stirring = "Someone is stirring. Shut a door"
+
+// A small window and few frames keep the tests quick.
+pub fn small_tab(address: Str, width: Int = 800, height: Int = 520) -> BrowserTab {
+  tab = open_tab(address)
+  tab.resize(width, height)
   tab.set_frame_rate(10)
+  tab
+}
+
+pub fn enter(building: Building = house, is_power_cut: Bool = false) -> BrowserTab {
+  tab = small_tab("/?house={building.number}{if is_power_cut { "&power=cut" } else { "" }}")
   tab.click("Put on headphones and go in")
   wait(200ms)
   tab
@@ -39,7 +57,13 @@ pub const at_minas_door = Bookmark {
 }
 
 pub const all_but_mina = Bookmark { ..at_minas_door, visited: [0, 279, 168, 213, 259, 1, 2] }
-pub const all_five = Bookmark { ..all_but_mina, visited: all_but_mina.visited + [92] }
+
+pub const all_five = Bookmark {
+  ..all_but_mina,
+  visited: all_but_mina.visited + [inside_minas_door],
+}
+
+pub const facing_3a = Stance { cell: outside_3a, x: 3.0, y: 5.0, heading: pi }
 
 pub fn store_night(tab: BrowserTab, night: Bookmark) {
   tab.store(
@@ -49,10 +73,12 @@ pub fn store_night(tab: BrowserTab, night: Bookmark) {
   )
 }
 
+pub fn kept(tab: BrowserTab) -> Bookmark {
+  json.decode<Memory>(tab.stored(:local, "night") else panic("nothing is stored")).bookmark
+}
+
 pub fn carry_on_from(night: Bookmark) -> BrowserTab {
-  tab = open_tab("/?house={night.house}")
-  tab.resize(800, 520)
-  tab.set_frame_rate(10)
+  tab = small_tab("/?house={night.house}")
   store_night(tab, night)
   tab.click("Carry on")
   wait(200ms)
@@ -90,10 +116,11 @@ pub fn press_at(tab: BrowserTab, spot: Spot) {
   tab.pointer_up()
 }
 
-// Whether all of it is in a window of this size, as the page is now scrolled.
+// Whether all of every match is in a window of this size, as the page is now scrolled.
 pub fn is_in_sight(tab: BrowserTab, target: Str, width: Int, height: Int) -> Bool {
-  box = tab.bounding_box(target)
-  0.0 <= box.x <= F64(width) - box.width and 0.0 <= box.y <= F64(height) - box.height
+  tab.bounding_boxes(target).all(box => {
+    0.0 <= box.x <= F64(width) - box.width and 0.0 <= box.y <= F64(height) - box.height
+  })
 }
 
 pub fn scroll_down(tab: BrowserTab, pixels: F64) {
@@ -103,6 +130,7 @@ pub fn scroll_down(tab: BrowserTab, pixels: F64) {
 
 pub fn text_of(tab: BrowserTab, selector: Str) -> Text { tab.texts(css(selector)).join(" | ") }
 pub fn place(tab: BrowserTab) -> Text { text_of(tab, ".place") }
+pub fn warnings(tab: BrowserTab) -> Text { text_of(tab, ".stage .warnings p") }
 
 pub fn number_in(tab: BrowserTab, selector: Str, attribute: Str) -> F64 {
   tab.attribute(css(selector), attribute)?.to_float() else panic("that attribute isn't a number")

@@ -1,43 +1,23 @@
-import json { Json }
-import math { pi }
-import test_tabs { BrowserTab, becomes_true, css, open_tab, wait }
+import test_tabs { BrowserTab, becomes_true, css, wait }
 import ../house/architect
 import ../house/building { Building }
 import ../music/player { Player }
 import ../play/bookmark { Bookmark, Stance }
 import ./driver {
-  all_but_mina, at_minas_door, carry_on_from, directions, enter, hold, house, place, reload_and,
-  step, text_of, use_door,
+  all_five, at_minas_door, carry_on_from, directions, door_of_3a, door_of_3e, encore, enter,
+  facing_3a, hold, house, kept, outside_3a, outside_3e, place, reload_and, small_tab, step,
+  stirring, use_door, warnings,
 }
 
 with test_tabs
 
-const stirring = "Someone is stirring. Shut a door"
-const encore = "That's all five. Go up to the roof"
-
-// These are the cells of house 12's halls that have each front door beside them.
-const outside_3a = 21
-const outside_3e = 27
+// These are the cells of house 12's halls that have the other sleepers' front doors beside them.
 const outside_2f = 60
 const outside_1e = 81
 
-// The listener faces 3A's front door, which is door 15.
-const at_3a = Bookmark {
-  ..at_minas_door,
-  stance: Stance { cell: outside_3a, x: 3.0, y: 5.0, heading: pi },
-  visited: [outside_3a],
-}
+const at_3a = Bookmark { ..at_minas_door, stance: facing_3a, visited: [outside_3a] }
 
-data Stored { bookmark: Bookmark, went_in: Moment }
-Stored is Json
-
-fn kept(tab: BrowserTab) -> Bookmark {
-  json.decode<Stored>(tab.stored(:local, "night") else panic("nothing is stored")).bookmark
-}
-
-fn warnings(tab: BrowserTab) -> Text { text_of(tab, ".stage .warnings p") }
 fn open_doors(tab: BrowserTab) -> Int { tab.count(css(".doorway.open")) }
-
 fn padlocks(tab: BrowserTab) -> Int { tab.count(css(".padlock")) }
 
 fn walk(tab: BrowserTab, from: Size, to: Size, building: Building = house) {
@@ -142,7 +122,7 @@ test "two who wake together lock just their own doors, and trying those counts f
   for (from, to) in [(outside_3e, outside_3a), (outside_3a, outside_2f)] {
     walk(tab, Size(from), Size(to))
     for _ in 0..3 { tab.click("Locked on your right") }
-    expect kept(tab).doors_tried.keys() == [23]
+    expect kept(tab).doors_tried.keys() == [door_of_3e]
       and open_doors(tab) == 0
       and warnings(tab) != stirring
   }
@@ -156,21 +136,29 @@ test "two who wake together lock just their own doors, and trying those counts f
   expect tab.has_text(css(".ending"), "and opened 7 doors.")
 }
 
-// In house 21, 3D's kitchen is door 23, off cell 33, and its parlor is door 21, off cell 31. Door
-// 22 is between them.
+// In house 21, 3D's kitchen and its parlor each have a front door, and there's one between them.
+const outside_kitchen = 33
+const outside_parlor = 31
+const in_kitchen = 170
+const parlor_door = 21
+const inner_door = 22
+
 test "both of two front doors are shut and locked, which leaves the house as it was before" {
   set_time_limit(10m)
   building = architect.design(21)
   tab = enter(building: building, is_power_cut: true)
-  walk(tab, 0, 33, building: building)
+  walk(tab, 0, outside_kitchen, building: building)
   before = kept(tab).open_doors
   tab.click("Open the door on your right")
-  always(() => warnings(tab) == "", () => walk(tab, 33, 31, building: building))
+  always(
+    () => warnings(tab) == "",
+    () => walk(tab, outside_kitchen, outside_parlor, building: building),
+  )
   tab.click("Open the door on your right")
   wait(8100ms)
   expect warnings(tab) == "You woke 3D" and tab.is_visible("Locked on your right")
   expect kept(tab).open_doors == before and padlocks(tab) == 2
-  walk(tab, 31, 33, building: building)
+  walk(tab, outside_parlor, outside_kitchen, building: building)
   expect tab.is_visible("Locked on your right")
 }
 
@@ -201,9 +189,9 @@ test "someone in the kitchen when the parlor wakes can leave, and the inner door
   tab = carry_on_from(Bookmark {
     ..at_3a,
     house: 21,
-    stance: Stance { cell: 170, x: 15.0, y: 15.0, heading: 0.0 },
-    visited: [33, 170],
-    open_doors: Set<Size>.of([21, 22]),
+    stance: Stance { cell: in_kitchen, x: 15.0, y: 15.0, heading: 0.0 },
+    visited: [outside_kitchen, in_kitchen],
+    open_doors: Set<Size>.of([parlor_door, inner_door]),
     sleepers: [:stirring(7_000_000), :snoring, :snoring],
   })
 
@@ -211,16 +199,14 @@ test "someone in the kitchen when the parlor wakes can leave, and the inner door
   expect warnings(tab) == "You woke 3D"
   tab.click("Open the door")
   hold(tab, "w", 800ms)
-  expect tab.is_visible("Locked behind you") and kept(tab).open_doors.keys() == [22]
+  expect tab.is_visible("Locked behind you") and kept(tab).open_doors.keys() == [inner_door]
 }
 
 const saved_before_locks = `{"went_in":"2020-01-01T00:00:00Z","bookmark":{"house":12,"stance":{"cell":21,"x":3,"y":5,"heading":3},"open_doors":[15],"visited":[0,21],"seconds_searching":20,"doors_tried":[15],"sleepers":["awake","snoring","snoring"],"has_set_best":false}}`
 
 test "in a night that was saved before there were locks, whoever is awake has locked up" {
   set_time_limit(5m)
-  tab = open_tab("/?house=12&power=cut")
-  tab.resize(800, 520)
-  tab.set_frame_rate(10)
+  tab = small_tab("/?house=12&power=cut")
   tab.store(:local, "night", saved_before_locks)
   tab.click("Carry on")
   expect tab.is_visible("Locked") and open_doors(tab) == 0
@@ -234,9 +220,9 @@ test "in a night that was saved before there were locks, whoever is awake has lo
 
 test "but not if the power was already back" {
   tab = carry_on_from(Bookmark {
-    ..at_3a,
-    visited: all_but_mina.visited + [92],
-    open_doors: Set<Size>.of([15]),
+    ..all_five,
+    stance: facing_3a,
+    open_doors: Set<Size>.of([door_of_3a]),
     sleepers: [:awake, :snoring, :snoring],
   })
 

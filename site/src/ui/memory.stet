@@ -7,8 +7,8 @@ import ../play/bookmark { Bookmark }
 
 // Of several tabs, the one with the latest `went_in` has its night kept. Walking or working a door
 // counts as going in again.
-data Memory { bookmark: Bookmark, went_in: Moment }
-Memory is Json
+pub data Memory { bookmark: Bookmark, went_in: Moment }
+pub Memory is Json
 
 live stored = storage.slot<Memory?>("night", none, shows_notice: false)
 var went_in = Clock.now()

@@ -1,8 +1,8 @@
 import test_tabs { BrowserTab, becomes_true, css, open_blank_tab, open_tab, wait }
 import ../play/bookmark { Stance }
 import ./driver {
-  all_but_mina, all_five, at_minas_door, carry_on_from, enter, hold, house, place, reload_and,
-  text_of, walk_to_room, you,
+  all_but_mina, all_five, at_minas_door, carry_on_from, door_of_3a, encore, enter, hold, house,
+  kept, minas_door, outside_3a, place, reload_and, small_tab, text_of, walk_to_room, you,
 }
 
 with test_tabs
@@ -16,10 +16,6 @@ fn with_mina_found() -> BrowserTab {
 }
 
 fn ways_in(tab: BrowserTab) -> Text { text_of(tab, ".welcome button:not(.link)") }
-
-fn kept(tab: BrowserTab) -> Bookmark {
-  json.decode<Memory>(tab.stored(:local, "night") else panic("nothing is stored")).bookmark
-}
 
 // What the plan and the cards show, and the readout for each player.
 fn all_that_shows(tab: BrowserTab) -> List<Text?> {
@@ -127,8 +123,7 @@ const written_by_hand = `{"went_in":"2999-01-01T00:00:00Z","bookmark":{"house":1
 
 test "nonsense, or a place or a door that the house doesn't have, gets a fresh night" {
   set_time_limit(5m)
-  tab = open_tab("/?house=12")
-  tab.set_frame_rate(10)
+  tab = small_tab("/?house=12")
   damages = [
     (written_by_hand, "nonsense"),
     (written_by_hand, "null"),
@@ -164,9 +159,7 @@ test "if the browser won't store anything, the night is played without a word, a
 }
 
 fn second_tab(number: Int, way_in: Str) -> BrowserTab {
-  tab = open_tab("/?house={number}")
-  tab.resize(800, 520)
-  tab.set_frame_rate(10)
+  tab = small_tab("/?house={number}")
   tab.click(way_in)
   tab
 }
@@ -262,7 +255,7 @@ fn perform(tab: BrowserTab, act: Act) {
       tab.press("escape")
     }
     :set_volume => tab.type("Volume", "40")
-    :go_up => tab.press_in(css(".encore"), "enter")
+    :go_up => tab.press_in(encore, "enter")
     :go_back_in => tab.click("Go back inside")
     :walk => hold(tab, "s", 100ms)
     :side_step => hold(tab, "a", 100ms)
@@ -309,8 +302,8 @@ test "a door that a neighbor shuts on the listener, or a handle that's rattled, 
   // This is in the hall, with one foot in 3A's open doorway.
   tab = carry_on_from(Bookmark {
     ..at_minas_door,
-    stance: Stance { cell: 21, x: 3.0, y: 5.95, heading: 3.0 },
-    open_doors: Set<Size>.of([6, 15]),
+    stance: Stance { cell: outside_3a, x: 3.0, y: 5.95, heading: 3.0 },
+    open_doors: Set<Size>.of([minas_door, door_of_3a]),
     sleepers: [:stirring(7_000_000), :snoring, :snoring],
   })
 
@@ -329,13 +322,4 @@ test "a tab that slept on the street carries on from the newest night" {
   tab.store(:local, "night", written_by_hand.replace("[1]", "[1,2]"), is_heard: false)
   tab.click("Carry on")
   expect tab.count(css(".doorway.open")) == 2
-}
-
-test "on a phone, both ways back in are on the screen" {
-  tab = open_tab("/?house=12")
-  tab.store(:local, "night", written_by_hand)
-  for (width, height) in [(667, 375), (844, 390), (390, 700)] {
-    tab.resize(width, height)
-    expect tab.bounding_boxes(css(".row button")).all(box => box.y + box.height <= F64(height))
-  }
 }

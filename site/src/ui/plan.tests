@@ -1,8 +1,8 @@
 import test_tabs { BrowserTab, css, wait }
 import ../house/architect
 import ./driver {
-  all_but_mina, carry_on_from, enter, find_everyone, hold, house, place, reload_and, text_of,
-  walk_to_room, you,
+  all_but_mina, carry_on_from, enter, find_everyone, hold, house, is_in_sight, place, reload_and,
+  text_of, walk_to_room, you,
 }
 
 with test_tabs
@@ -42,11 +42,11 @@ test "two players who share a wall each have a mark and a name that can be seen"
 // With all five found, one tap has to show the whole plan in a window of this size.
 fn check_readable(tab: BrowserTab, width: Int, height: Int) {
   tab.resize(width, height)
-  expect is_on_screen(tab, "Show the plan", width, height)
+  expect is_in_sight(tab, "Show the plan", width, height)
   tab.tap("Show the plan")
   expect text_of(tab, ".pin") == "Double bass | Drums | Piano | Vibraphone | Saxophone"
   expect tab.count(css(".slab")) == 4 and tab.count(css(".plan .route")) == 3
-  expect is_on_screen(tab, css(".slab, .floor, .you, .route, .pin text, .legend"), width, height)
+  expect is_in_sight(tab, css(".slab, .floor, .you, .route, .pin text, .legend"), width, height)
 
   // A mark is as wide as its name's type is high, whatever the plan's scale.
   marks = tab.bounding_boxes(css(".pin circle:not(.halo)"))
@@ -56,12 +56,6 @@ fn check_readable(tab: BrowserTab, width: Int, height: Int) {
   boxes = marks + names
   for i, box in boxes { expect not boxes[..i].any(other => other.overlaps(box)) }
   tab.press("escape")
-}
-
-fn is_on_screen(tab: BrowserTab, target: Str, width: Int, height: Int) -> Bool {
-  tab.bounding_boxes(target).all(box => {
-    0.0 <= box.x <= F64(width) - box.width and 0.0 <= box.y <= F64(height) - box.height
-  })
 }
 
 test "on a phone, upright or sideways, one tap shows the whole plan with names that can be read" {

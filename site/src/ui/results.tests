@@ -1,13 +1,12 @@
 import test_tabs { BrowserTab, css, open_tab, wait }
 import ../neighbors/slumber { Sleep }
-import ../play/bookmark { Bookmark, Stance }
+import ../play/bookmark { Bookmark }
 import ./driver {
-  all_but_mina, carry_on_from, enter, find_everyone, hold, place, reload_and, text_of,
+  all_but_mina, all_five, carry_on_from, door_of_3a, encore, enter, facing_3a, find_everyone, hold,
+  minas_door, place, reload_and, text_of,
 }
 
 with test_tabs
-
-const encore = "That's all five. Go up to the roof"
 
 // Mina is half a second away.
 fn nearly_done(seconds: F64, woken: Int) -> Bookmark {
@@ -24,8 +23,8 @@ fn finish(tab: BrowserTab) {
 // What the roof says, after its first sentence.
 fn verdict(tab: BrowserTab) -> Text { tab.texts(css(".ending p"))[1..].join(" ") }
 
-fn verdict_on(kept: Bookmark) -> Text {
-  tab = carry_on_from(kept)
+fn verdict_on(night: Bookmark) -> Text {
+  tab = carry_on_from(night)
   finish(tab)
   said = verdict(tab)
   tab.close()
@@ -96,10 +95,9 @@ test "after an ordinary night, the next house's is ordinary too, even if the swi
 test "with the power back, neither an open door nor a visitor adds to those woken" {
   set_time_limit(5m)
   tab = carry_on_from(Bookmark {
-    ..all_but_mina,
-    stance: Stance { ..all_but_mina.stance, cell: 21, x: 3.0 },
-    visited: all_but_mina.visited + [92],
-    open_doors: Set<Size>.of([6, 15]),
+    ..all_five,
+    stance: facing_3a,
+    open_doors: Set<Size>.of([minas_door, door_of_3a]),
   })
 
   hold(tab, "w", 500ms)

@@ -2,13 +2,11 @@ import test_tabs { BrowserTab, css, wait }
 import ../music/player { Player }
 import ../play/bookmark { Bookmark }
 import ./driver {
-  Spot, all_five, carry_on_from, enter, find_everyone, house, middle_of, place, press_at, text_of,
-  walk_to_room, windows,
+  Spot, all_five, carry_on_from, encore, enter, find_everyone, house, middle_of, place, press_at,
+  text_of, walk_to_room, windows,
 }
 
 with test_tabs
-
-const encore = "That's all five. Go up to the roof"
 
 test "a whole night: find all five, go up to the roof, and start again in another house" {
   set_time_limit(10m)

@@ -1,7 +1,10 @@
 import test_tabs { BrowserTab, css, wait }
 import ../neighbors/slumber { Sleep }
 import ../play/bookmark { Bookmark, Stance }
-import ./driver { all_but_mina, at_minas_door, carry_on_from, directions, enter, hold, house, step }
+import ./driver {
+  all_five, at_minas_door, carry_on_from, directions, door_of_3e, enter, hold, house, outside_3e,
+  step,
+}
 
 with test_tabs
 
@@ -47,19 +50,21 @@ test "in a power cut, the door of 4A's kitchen can't be seen until you walk towa
 
 test "that door can be seen from the start once the power is back" {
   stance = Stance { cell: 0, x: 5.0, y: 5.0, heading: 1.57 }
-  tab = carry_on_from(Bookmark { ..all_but_mina, stance, visited: all_but_mina.visited + [92] })
+  tab = carry_on_from(Bookmark { ..all_five, stance })
   expect brightness(tab, 0.63, 0.5) > 30
 }
 
+const inside_3e = 166
+
 test "in a power cut, a player is lost in the dark until they're found, and is then candlelit" {
   set_time_limit(2m)
-  stance = Stance { cell: 27, x: 7.0, y: 5.0, heading: 0.03 }
-  (visited, is_found) = each((27, false), (166, true))
+  stance = Stance { cell: outside_3e, x: 7.0, y: 5.0, heading: 0.03 }
+  (visited, is_found) = each((outside_3e, false), (inside_3e, true))
   tab = carry_on_from(Bookmark {
     ..at_minas_door,
     stance,
     visited: [visited],
-    open_doors: Set<Size>.of([23]),
+    open_doors: Set<Size>.of([door_of_3e]),
   })
 
   expect shows_pianist(tab) == is_found and (brightness(tab, 0.58, 0.42) > 100) == is_found
@@ -70,9 +75,8 @@ test "a neighbor who's awake sits up in bed, and one who's asleep lies on the pi
   set_time_limit(2m)
   (sleeper, highest, lowest) = each((Sleep.awake, 49, 56), (Sleep.snoring, 61, 68))
   tab = carry_on_from(Bookmark {
-    ..all_but_mina,
+    ..all_five,
     stance: Stance { cell: 127, x: 5.0, y: 7.9, heading: 2.91 },
-    visited: all_but_mina.visited + [92],
     sleepers: [sleeper, :snoring, :snoring],
   })
 

@@ -1,7 +1,7 @@
 import test_tabs { BrowserTab, css, open_tab, wait }
 import ../play/bookmark { Bookmark }
 import ./driver {
-  all_but_mina, enter, middle_of, press_at, reload_and, store_night, text_of, windows,
+  all_but_mina, enter, is_in_sight, middle_of, press_at, reload_and, store_night, text_of, windows,
 }
 
 with test_tabs
@@ -64,11 +64,8 @@ test "the switch and every way in are wholly on the screen, with nothing scrolle
     tab.resize(width, height)
     tab.reload()
     expect tab.bounding_box(css(".when")).y >= 0.0
-    boxes = tab.bounding_boxes(css(".power-cut, .power-cut input, .welcome button"))
-    expect boxes.size == controls
-    for box in boxes {
-      expect 0.0 <= box.x <= F64(width) - box.width and 0.0 <= box.y <= F64(height) - box.height
-    }
+    target = css(".power-cut, .power-cut input, .welcome button")
+    expect tab.bounding_boxes(target).size == controls and is_in_sight(tab, target, width, height)
   }
 }
 
@@ -130,7 +127,7 @@ test "whatever a street has to say, the way to the next keeps its place and the 
   tab.scroll_by(css("h1"), 0.0, each(0.0, 2000.0))
   wait(500ms)
   place = tab.bounding_box(another)
-  expect 0.0 <= place.x <= F64(width) - place.width and 0.0 <= place.y <= F64(height) - place.height
+  expect is_in_sight(tab, another, width, height)
   for bests in [`{"houses":[[12,{"woken":2,"seconds":6000}]]}`, "null"] {
     for night in [old_night, "null"] {
       tab.store(:local, "bests", bests)
@@ -140,10 +137,10 @@ test "whatever a street has to say, the way to the next keeps its place and the 
   }
 
   store_night(tab, all_but_mina)
-  kept = tab.stored(:local, "night")
+  saved = tab.stored(:local, "night")
   spot = middle_of(tab, another)
   for _ in 0..3 {
     expect_another_street(tab, () => press_at(tab, spot))
-    expect tab.bounding_box(another) == place and tab.stored(:local, "night") == kept
+    expect tab.bounding_box(another) == place and tab.stored(:local, "night") == saved
   }
 }

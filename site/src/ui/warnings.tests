@@ -1,15 +1,11 @@
-import test_tabs { BrowserTab, becomes_true, css, open_tab, wait }
-import ../play/bookmark { Bookmark, Stance }
+import test_tabs { BrowserTab, becomes_true, css, wait }
+import ../play/bookmark { Bookmark }
 import ./driver {
-  all_but_mina, all_five, at_minas_door, carry_on_from, enter, hold, is_in_sight, place, reload_and,
-  scroll_down, store_night, text_of,
+  all_but_mina, all_five, at_minas_door, carry_on_from, door_of_3e, encore, enter, facing_3a, hold,
+  is_in_sight, place, reload_and, scroll_down, small_tab, stirring, store_night, text_of, warnings,
 }
 
 with test_tabs
-
-const stirring = "Someone is stirring. Shut a door"
-
-fn warnings(tab: BrowserTab) -> Text { text_of(tab, ".stage .warnings p") }
 
 test "with every door shut, nobody stirs in the time that it would take to wake them" {
   set_time_limit(5m)
@@ -56,7 +52,7 @@ test "Volume, and who's being listened for, make no difference to a sleeper" {
 
 test "if one door wakes two neighbors, both are named" {
   set_time_limit(5m)
-  tab = carry_on_from(Bookmark { ..at_minas_door, open_doors: Set<Size>.of([23]) })
+  tab = carry_on_from(Bookmark { ..at_minas_door, open_doors: Set<Size>.of([door_of_3e]) })
   expect warnings(tab) == stirring
   wait(8s)
   expect warnings(tab) == "You woke 3A | You woke 2F"
@@ -64,8 +60,7 @@ test "if one door wakes two neighbors, both are named" {
 
 test "walking into a sleeper's room wakes them at once, which is kept at once, and only once" {
   set_time_limit(5m)
-  stance = Stance { ..at_minas_door.stance, cell: 21, x: 3.0 }
-  tab = carry_on_from(Bookmark { ..at_minas_door, stance })
+  tab = carry_on_from(Bookmark { ..at_minas_door, stance: facing_3a })
   tab.press("e")
   tab.key_down("w")
   expect becomes_true(1s, () => place(tab) == "Apartment 3A, parlor")
@@ -106,9 +101,7 @@ test "once the fifth player is found, nobody stirs or wakes" {
 test "on an upright phone, scrolling the street or the night hides no picture and no warning" {
   set_time_limit(5m)
   (width, height, is_fresh) = each((375, 553, true), (390, 664, false))
-  tab = open_tab("/?house=12&power=cut")
-  tab.resize(width, height)
-  tab.set_frame_rate(10)
+  tab = small_tab("/?house=12&power=cut", width: width, height: height)
   if not is_fresh { store_night(tab, all_but_mina) }
   scroll_down(tab, 2000.0)
   tab.click(if is_fresh { "Put on headphones and go in" } else { "Carry on" })
@@ -134,8 +127,7 @@ const scrolling_windows = [(320, 568), (390, 844), (700, 900), (280, 300), (568,
 test "every way of going indoors shows the whole picture, however the screen before was scrolled" {
   set_time_limit(5m)
   (width, height) = each(scrolling_windows)
-  tab = open_tab("/?house=12")
-  tab.resize(width, height)
+  tab = small_tab("/?house=12", width: width, height: height)
   tab.set_frame_rate(2)
   store_night(tab, all_five)
   for way_in in [
@@ -146,7 +138,7 @@ test "every way of going indoors shows the whole picture, however the screen bef
     "Put on headphones and go in",
   ] {
     match way_in {
-      "Go back inside" | "Try another house" => tab.press_in(css(".encore"), "enter")
+      "Go back inside" | "Try another house" => tab.press_in(encore, "enter")
       "Start again" => tab.reload()
       "Put on headphones and go in" => tab.visit("/?house=12")
       else => {}
