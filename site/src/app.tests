@@ -1,5 +1,7 @@
 import test_tabs { css, open_tab, wait }
-import ./ui/driver { enter, hold, place, text_of, you }
+import ./ui/driver {
+  at_minas_door, carry_on_from, enter, hold, listened_for, ordinary, place, text_of, you,
+}
 
 with test_tabs
 
@@ -61,6 +63,39 @@ test "two keys for the same move are no faster, and it goes on until both are le
 
   // A second's walk is 2.6 m, and the plan has 11.6 units to the meter.
   expect (you(tab).x - 110.0).is_near(30.16, 0.1)
+}
+
+test "E and the numbers do nothing with Ctrl, Alt or Meta, and holding E works a door once" {
+  tab = carry_on_from(ordinary(at_minas_door))
+  for modifier in ["ctrl", "alt", "meta"] {
+    for key in ["e", "2"] { tab.press("{modifier}+{key}") }
+    expect tab.is_visible("Open the door") and listened_for(tab) == ""
+  }
+
+  tab.key_down("e")
+  for _ in 0..3 {
+    tab.key_repeat("e")
+    expect tab.is_visible("Close the door")
+  }
+
+  tab.key_up("e")
+  wait(1s)
+  expect tab.is_visible("Close the door")
+}
+
+test "a key that's down when the window loses the focus stops walking until it's pressed again" {
+  tab = enter()
+  start = you(tab)
+  tab.key_down("w")
+  wait(500ms)
+  tab.hide()
+  tab.show()
+  stopped = you(tab)
+  wait(500ms)
+  expect stopped.x > start.x + 10.0 and you(tab) == stopped
+  tab.key_up("w")
+  hold(tab, "w", 500ms)
+  expect you(tab).x > stopped.x + 10.0
 }
 
 test "the arrows set the volume after tabbing to it, but walk after clicking it" {

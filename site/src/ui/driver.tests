@@ -63,6 +63,8 @@ pub const all_five = Bookmark {
   visited: all_but_mina.visited + [inside_minas_door],
 }
 
+pub fn ordinary(night: Bookmark) -> Bookmark { Bookmark { ..night, sleepers: [] } }
+
 pub const facing_3a = Stance { cell: outside_3a, x: 3.0, y: 5.0, heading: pi }
 
 pub fn store_night(tab: BrowserTab, night: Bookmark) {
@@ -129,6 +131,7 @@ pub fn scroll_down(tab: BrowserTab, pixels: F64) {
 }
 
 pub fn text_of(tab: BrowserTab, selector: Str) -> Text { tab.texts(css(selector)).join(" | ") }
+pub fn listened_for(tab: BrowserTab) -> Text { text_of(tab, "[aria-pressed=true] strong") }
 pub fn place(tab: BrowserTab) -> Text { text_of(tab, ".place") }
 pub fn warnings(tab: BrowserTab) -> Text { text_of(tab, ".stage .warnings p") }
 

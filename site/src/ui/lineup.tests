@@ -3,7 +3,8 @@ import ../acoustics/hearing
 import ../acoustics/transmission { Fabric }
 import ../house/architect
 import ./driver {
-  all_but_mina, carry_on_from, directions, enter, hold, house, place, step, text_of, walk_to_room,
+  all_but_mina, at_minas_door, carry_on_from, directions, enter, hold, house, listened_for,
+  ordinary, place, reload_and, step, text_of, walk_to_room,
 }
 
 with test_tabs
@@ -17,7 +18,7 @@ fn arrows(tab: BrowserTab) -> List<Text> {
 test "the readout gives each band's way, level and direction" {
   tab = enter()
   tab.press("3")
-  expect text_of(tab, "[aria-pressed=true] strong") == "Piano"
+  expect listened_for(tab) == "Piano"
   expect text_of(tab, ".way")
     == "Lows through a wall | Mids up the stairs from below | Highs up the stairs from below"
   expect text_of(tab, ".level") == "−6.6 dB | −13.4 dB | −13.8 dB"
@@ -107,9 +108,32 @@ test "a power cut has no meters or readout until it's over, and then has them as
   tab = carry_on_from(all_but_mina)
   if is_ears_only { tab.click("Ears only") }
   tab.press("1")
-  expect text_of(tab, "[aria-pressed=true] strong") == "Double bass"
+  expect listened_for(tab) == "Double bass"
   expect tab.count(css(".readout, .meters")) == 0 and tab.is_checked("Ears only") == is_ears_only
   tab.press("e")
   hold(tab, "w", 500ms)
   expect tab.count(css(".readout, .meters")) == hints
+}
+
+fn shows_tips(tab: BrowserTab) -> Bool {
+  tab.is_visible("Walk with the arrows or WASD, and drag to look round.")
+    and tab.is_visible("Choose a player below, or press 1 to 5, to pick out their sound.")
+}
+
+test "the tips give way to the readout, and go for the rest of the night once someone is found" {
+  set_time_limit(2m)
+  tab = carry_on_from(ordinary(at_minas_door))
+  expect shows_tips(tab)
+  tab.press("3")
+  expect tab.count(css(".tips")) == 0 and tab.count(css(".readout")) == 1
+  tab.press("3")
+  expect shows_tips(tab) and tab.count(css(".readout")) == 0
+
+  tab.press("e")
+  hold(tab, "w", 500ms)
+  expect tab.is_visible("1 of 5 found") and tab.count(css(".tips")) == 0
+  reload_and(tab, "Carry on")
+  expect tab.is_visible("1 of 5 found") and tab.count(css(".tips")) == 0
+  reload_and(tab, "Start again")
+  expect shows_tips(tab)
 }

@@ -5,8 +5,8 @@ import ../music/player { Player }
 import ../play/bookmark { Bookmark, Stance }
 import ./driver {
   all_five, at_minas_door, carry_on_from, directions, door_of_3a, door_of_3e, encore, enter,
-  facing_3a, hold, house, kept, outside_3a, outside_3e, place, reload_and, small_tab, step,
-  stirring, use_door, warnings,
+  facing_3a, hold, house, kept, ordinary, outside_3a, outside_3e, place, reload_and, small_tab,
+  step, stirring, use_door, warnings,
 }
 
 with test_tabs
@@ -231,7 +231,7 @@ test "but not if the power was already back" {
 
 test "on an ordinary night, 3A's door stays open for a minute" {
   set_time_limit(10m)
-  tab = carry_on_from(Bookmark { ..at_3a, sleepers: [] })
+  tab = carry_on_from(ordinary(at_3a))
   tab.click("Open the door")
   wait(1m)
   expect tab.is_visible("Close the door") and open_doors(tab) == 1

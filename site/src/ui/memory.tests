@@ -119,6 +119,15 @@ test "looking at another house forgets nothing, and going into it replaces the n
   expect ways_in(tab) == fresh
 }
 
+test "a night is stored under the same keys as ever" {
+  tab = carry_on_from(all_five)
+  tab.press("e")
+  (night, date) = (tab.stored(:local, "night") else "").cut_text(`,"went_in":`)
+  expect night
+    == `{"bookmark":{"house":12,"stance":{"cell":2,"x":9,"y":5,"heading":-3.141592653589793},"open_doors":[6],"visited":[0,279,168,213,259,1,2,92],"seconds_searching":0,"doors_tried":[],"sleepers":["snoring","snoring","snoring"],"has_set_best":false}`
+  expect (date else "").starts_with(`"2027-03-01T09:00:`)
+}
+
 const written_by_hand = `{"went_in":"2999-01-01T00:00:00Z","bookmark":{"house":12,"stance":{"cell":0,"x":5,"y":5,"heading":0},"open_doors":[1],"visited":[0],"seconds_searching":7,"doors_tried":[2]}}`
 
 test "nonsense, or a place or a door that the house doesn't have, gets a fresh night" {

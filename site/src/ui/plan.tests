@@ -1,8 +1,8 @@
 import test_tabs { BrowserTab, css, wait }
 import ../house/architect
 import ./driver {
-  all_but_mina, carry_on_from, enter, find_everyone, hold, house, is_in_sight, place, reload_and,
-  text_of, walk_to_room, you,
+  all_but_mina, carry_on_from, enter, find_everyone, hold, house, is_in_sight, ordinary, place,
+  reload_and, text_of, walk_to_room, you,
 }
 
 with test_tabs
@@ -147,4 +147,27 @@ test "the fifth player brings back the whole plan, with three beds that an ordin
 
   // The bed in 3A is at 5 m east and 11 m south.
   expect tab.count(css(".bed")) == 3 and tab.count(css(".bed[d^='M93.2 249.2']")) == 1
+}
+
+test "the routes are from whoever is listened for, or else the last found, who's greeted once" {
+  set_time_limit(2m)
+  tab = carry_on_from(ordinary(all_but_mina))
+  tab.press("e")
+  hold(tab, "w", 500ms)
+  expect text_of(tab, ".greeting p") == "You found Mina, on the drums"
+  expect tab.is_visible("From Mina to you:")
+  tab.press("1")
+  expect tab.is_visible("From Otis to you:")
+  tab.press("1")
+  expect tab.is_visible("From Mina to you:")
+
+  // The second step in goes on to a part of the kitchen that's new.
+  wait(5s)
+  for (key, time, there) in [
+    ("s", 500ms, "Floor 4, hall"),
+    ("w", 1300ms, "Apartment 4A, kitchen"),
+  ] {
+    always(() => text_of(tab, ".greeting p") == "", () => hold(tab, key, time))
+    expect place(tab) == there
+  }
 }

@@ -3,7 +3,7 @@ import ../neighbors/slumber { Sleep }
 import ../play/bookmark { Bookmark }
 import ./driver {
   all_but_mina, all_five, carry_on_from, door_of_3a, encore, enter, facing_3a, find_everyone, hold,
-  minas_door, place, reload_and, text_of,
+  minas_door, ordinary, place, reload_and, text_of,
 }
 
 with test_tabs
@@ -53,7 +53,7 @@ test "a house's best has the fewest woken, and then the fewest whole seconds, an
     == "It was a power cut, with nobody woken. A new best for this house: 3:00 with nobody woken."
   expect verdict_on(nearly_done(180.0, 0)) == "It was a power cut, with nobody woken. {best}"
   expect verdict_on(nearly_done(60.0, 2)) == "It was a power cut, with 2 neighbors woken. {best}"
-  expect verdict_on(Bookmark { ..nearly_done(44.0, 0), sleepers: [] }) == ""
+  expect verdict_on(ordinary(nearly_done(44.0, 0))) == ""
 
   tab = open_tab("/?house=9")
   tab.click("Put on headphones and go in")
@@ -84,7 +84,7 @@ test "a best counts before the roof, is still new after a reload, and the next h
 
 test "after an ordinary night, the next house's is ordinary too, even if the switch was on" {
   set_time_limit(5m)
-  tab = carry_on_from(Bookmark { ..all_but_mina, sleepers: [] })
+  tab = carry_on_from(ordinary(all_but_mina))
   tab.visit("/?house=12&power=cut")
   reload_and(tab, "Carry on")
   finish(tab)

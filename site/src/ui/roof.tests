@@ -1,9 +1,10 @@
-import test_tabs { BrowserTab, css, wait }
+import test_tabs { BrowserTab, becomes_true, css, wait }
 import ../music/player { Player }
 import ../play/bookmark { Bookmark }
 import ./driver {
-  Spot, all_five, carry_on_from, encore, enter, find_everyone, house, middle_of, place, press_at,
-  text_of, walk_to_room, windows,
+  Spot, all_but_mina, all_five, carry_on_from, door_of_3e, encore, enter, find_everyone, hold,
+  house, kept, listened_for, middle_of, ordinary, place, press_at, text_of, walk_to_room, warnings,
+  windows,
 }
 
 with test_tabs
@@ -73,12 +74,65 @@ test "a finished night carries on indoors, and its result is the same word for w
   expect tab.has_text(css(".so-far"), "0 of 5 found") and tab.address() != "/?house=12"
 }
 
+test "after the fifth player no time or door counts, and a trip to the roof changes nothing" {
+  set_time_limit(2m)
+  tab = carry_on_from(Bookmark {
+    ..ordinary(all_five),
+    seconds_searching: 3665.0,
+    doors_tried: Set<Size>.of([door_of_3e]),
+  })
+
+  tab.click("Open the door")
+  tab.press("3")
+  wait(3s)
+  tab.click(encore)
+  expect text_of(tab, ".ending p")
+    == "You found the band at 12 Cadence Street in 61:05, and opened 1 door."
+  tab.click("Go back inside")
+  expect tab.is_visible("Close the door") and listened_for(tab) == "Piano"
+}
+
+// Wakes 3A, finds Mina last and listens for the bass, then goes up and straight back inside.
+fn back_from_the_roof_after_a_waking() -> BrowserTab {
+  tab = carry_on_from(all_but_mina)
+  tab.press("e")
+  expect becomes_true(9s, () => warnings(tab) == "You woke 3A")
+  hold(tab, "w", 500ms)
+  tab.press("1")
+  expect tab.is_visible("5 of 5 found") and warnings(tab) == "You woke 3A"
+  tab.press_in(encore, "enter")
+  tab.click("Go back inside")
+  tab
+}
+
+test "a trip to the roof ends a warning, but not listening for a player" {
+  set_time_limit(2m)
+  tab = back_from_the_roof_after_a_waking()
+  expect warnings(tab) == "" and listened_for(tab) == "Double bass"
+}
+
+test "the next house's night has nothing left over from the last" {
+  set_time_limit(2m)
+  tab = back_from_the_roof_after_a_waking()
+  expect kept(tab).has_set_best and tab.count(css(".greeting p")) == 1
+  tab.press_in(encore, "enter")
+  tab.click("Try another house")
+  wait(600ms)
+
+  saved = kept(tab)
+  expect saved.house != 12 and saved.sleepers == [:snoring, :snoring, :snoring]
+  expect saved.open_doors.is_empty() and saved.doors_tried.is_empty() and saved.visited == [0]
+  expect saved.seconds_searching < 1.0 and not saved.has_set_best
+  expect listened_for(tab) == "" and tab.count(css(".tips")) == 1
+  expect tab.count(css(".greeting p, .warnings p, .padlock, .pin")) == 0
+}
+
 fn shows_the_result(tab: BrowserTab) -> Bool {
   tab.is_visible("You found the band at 12 Cadence Street in 0:00, and opened 0 doors.")
 }
 
 fn finished(is_power_cut: Bool) -> BrowserTab {
-  tab = carry_on_from(if is_power_cut { all_five } else { Bookmark { ..all_five, sleepers: [] } })
+  tab = carry_on_from(if is_power_cut { all_five } else { ordinary(all_five) })
   tab.set_frame_rate(1)
   tab
 }

@@ -1,7 +1,7 @@
 import test_tabs { BrowserTab, css, open_tab, wait }
-import ../play/bookmark { Bookmark }
 import ./driver {
-  all_but_mina, enter, is_in_sight, middle_of, press_at, reload_and, store_night, text_of, windows,
+  all_but_mina, enter, is_in_sight, middle_of, ordinary, press_at, reload_and, store_night, text_of,
+  windows,
 }
 
 with test_tabs
@@ -81,7 +81,7 @@ test "leafing through houses by key stays on the street, and Enter still carries
   set_time_limit(2m)
   tab = open_tab("/?house=12")
   tab.resize(1920, 950)
-  store_night(tab, Bookmark { ..all_but_mina, sleepers: [] })
+  store_night(tab, ordinary(all_but_mina))
   for (key, pause) in [("enter", 100ms), ("space", 2s)] {
     tab.visit("/?house=12")
     for _ in 0..2 { tab.press("tab") }
