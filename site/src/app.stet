@@ -1,5 +1,6 @@
 // The Band Downstairs: find five musicians in a dark building, by ear.
 import ./music/player { Player }
+import ./ui/attention
 import ./ui/band
 import ./ui/controls
 import ./ui/lineup { Lineup }
@@ -27,7 +28,7 @@ fn key_down(event: KeyEvent) {
   if event.repeat { return }
   if event.code == "KeyE" { night.use_door() }
   for i, player in Player.all {
-    if is_number_key(event, i + 1) { night.follow(player) }
+    if is_number_key(event, i + 1) { attention.follow(player) }
   }
 }
 

@@ -5,7 +5,9 @@ import ../audio/engine { Engine, Mix }
 import ../music/arranger
 import ../music/conductor { SampleRate }
 import ../play/mixer
+import ./attention
 import ./night
+import ./noises
 import ./settings
 
 // A browser allows sound only after a click or a key press, so this is made then.
@@ -85,7 +87,7 @@ fn play(context: AudioContext) -> Trouble {
   ) else return :connection
 
   // It's too late for the noises that were made in the silence.
-  if @trouble is not none { _ = night.take_effects() }
+  if @trouble is not none { _ = noises.take_unplayed() }
   amplifier = GainNode(context, gain: 0)
   node.connect(amplifier)
   amplifier.connect(context.destination)
@@ -98,7 +100,7 @@ fn play(context: AudioContext) -> Trouble {
     amplifier.gain.set_target_at_time(gain, context.current_time, 0.05)
     came_up_at = if night.phase == :roof { came_up_at else context.current_time } else { none }
     mix = current_mix(came_up_at.map(then => context.current_time - then))
-    effects = night.take_effects()
+    effects = noises.take_unplayed()
     played = await kept.run((edit it) => {
       it.set_mix(mix)
       for effect in effects { it.play(effect) }
@@ -116,7 +118,7 @@ fn current_mix(seconds_on_the_roof: F64?) -> Mix {
     night.house,
     night.arrivals,
     night.listener,
-    followed: night.followed,
+    followed: attention.followed,
     sleepers: night.sleepers,
   )
   mixer.on_the_roof(indoors, seconds_on_the_roof else return indoors)

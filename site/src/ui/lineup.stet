@@ -1,6 +1,7 @@
 // A card for each player. Choosing one brings them forward in the mix.
 import ../music/player { Player }
 import ../scene/figures
+import ./attention
 import ./night
 
 // A meter is empty at this loss, in tenths of a decibel.
@@ -19,8 +20,8 @@ view Card(player: Player) {
     class="plain"
     class.found={is_found}
     style.color={player.color}
-    aria-pressed={night.followed == player}
-    on.click={night.follow(player)}
+    aria-pressed={attention.followed == player}
+    on.click={attention.follow(player)}
   >
     <svg viewBox="-92 -196 184 204" aria-hidden="true"><Figure player={player} beats={0.0}/></svg>
     <strong>{player.instrument}</strong>
@@ -31,7 +32,7 @@ view Card(player: Player) {
         "Not found"
       }
     </small>
-    if night.shows_hints { <Meters player={player}/> }
+    if attention.shows_hints { <Meters player={player}/> }
   </button>
 }
 

@@ -2,7 +2,6 @@
 import router
 import ../acoustics/hearing { Arrival }
 import ../acoustics/transmission { Fabric }
-import ../audio/timbres { Effect }
 import ../house/architect
 import ../house/building { Building, HouseNumber, house_count }
 import ../music/player { Player }
@@ -14,11 +13,11 @@ import ../play/bests { Outcome }
 import ../play/bookmark { Bookmark, Stance }
 import ../play/notebook { Notebook }
 import ../play/walker { Intent, Walker }
+import ./attention
 import ./memory
-import ./settings
+import ./noises
 
 const swing_seconds = 0.45
-const stride_meters = 1.1
 
 pub type Phase = street | indoors | roof
 
@@ -38,23 +37,16 @@ pub var doors_tried = Set<Size>()
 
 var has_set_best = false
 
-// The player whom the listener is listening for, and the one whom they found last.
-pub var followed: Player? = none
-pub var last_found: Player? = none
-
 // The apartments of those who have just been woken.
 pub var complaints = List<Text>()
 
 // How far each door has swung, from 0 to 1.
 pub var swings = List.filled(@house.doors.size, 0.0)
 
-// The noises that the listener has made, and that haven't been played yet.
-var effects = Set<Effect>()
-var meters_since_footstep = 0.0
-
 live fabric = Fabric.of(@house.layout)
 pub live is_power_cut = not @house.beds.is_empty()
 pub live is_dark = @is_power_cut and not @notes.is_complete()
+pub live last_found: Player? = @notes.found.keys().last()
 pub live cell = @listener.cell
 pub live floor = @house.spot(@cell).floor
 pub live arrivals = hearing.listen(@house, @fabric, @open_doors, @cell)
@@ -63,11 +55,6 @@ pub live locked_doors = locks.locked_doors(@house, @sleepers, @is_dark, @cell)
 
 live noisy_beds =
   @house.beds.filter(bed => disturbance.is_disturbed(@house, @fabric, @open_doors, bed))
-
-pub live shows_hints = not settings.is_ears_only and not @is_dark
-
-// The player whose sound is shown as well as heard.
-pub live hinted: Player? = if @shows_hints { @followed } else { none }
 
 pub live outcome = Outcome {
   woken: @sleepers.count(sleeper => sleeper == :awake),
@@ -140,7 +127,6 @@ pub fn carry_on() {
   @seconds_searching = kept.seconds_searching
   @doors_tried = kept.doors_tried
   @has_set_best = kept.has_set_best
-  @last_found = @notes.found.keys().last()
   go_in()
 }
 
@@ -184,8 +170,7 @@ pub fn choose_another_house() {
   @seconds_searching = 0.0
   @doors_tried = Set()
   @has_set_best = false
-  @followed = none
-  @last_found = none
+  attention.hear_everyone()
   update_link()
 }
 
@@ -193,7 +178,7 @@ pub fn advance(intent: Intent, seconds: F64) {
   if not @notes.is_complete() { @seconds_searching += seconds }
   before = copy @listener.feet
   @listener.advance(@house, @open_doors, intent, seconds)
-  count_footsteps((@listener.feet - before).length())
+  noises.count_footsteps((@listener.feet - before).length())
   swing_doors(seconds)
   trouble_sleepers(seconds)
   shut_locked_doors()
@@ -221,7 +206,7 @@ fn trouble_sleepers(seconds: F64) {
 fn shut_locked_doors() {
   if not @open_doors.has_any(@locked_doors) { return }
   @open_doors = @open_doors.difference(@locked_doors)
-  @effects.add(:door_closing)
+  noises.make(:door_closing)
   save()
 }
 
@@ -231,7 +216,7 @@ action complain(apartment: Text) {
 
   @complaints.push(apartment)
   for _ in 0..4 {
-    @effects.add(:pipes)
+    noises.make(:pipes)
     await sleep(300ms)
   }
 
@@ -240,15 +225,11 @@ action complain(apartment: Text) {
 }
 
 fn explore() {
-  missing = Player.all.filter(player => not @notes.found.has(player))
-  was_dark = @is_dark
+  (found_before, was_dark) = (@last_found, @is_dark)
   @notes.visit(@house, @cell)
   if was_dark and not @is_dark { end_the_power_cut() }
   save()
-  newcomer = missing.first_where(player => @notes.found.has(player)) else return
-  @last_found = newcomer
-  if @followed == newcomer { @followed = none }
-  greet()
+  if @last_found is some(player) and found_before != player { attention.greet(player) }
 }
 
 fn end_the_power_cut() {
@@ -256,27 +237,8 @@ fn end_the_power_cut() {
   @has_set_best = memory.offer_best(@house.number, @outcome)
 }
 
-// The player who was found last is named on the screen for as long as this runs.
-pub action greet() {
-  restart if running
-
-  await sleep(5s)
-}
-
 pub fn arrivals_of(player: Player) -> List<Arrival> {
   @arrivals.filter(arrival => arrival.voice == :player(player))
-}
-
-// Choosing the same player again goes back to hearing everyone.
-pub fn follow(player: Player) {
-  @followed = if @followed == player { none } else { player }
-}
-
-fn count_footsteps(meters: F64) {
-  @meters_since_footstep += meters
-  if @meters_since_footstep < stride_meters { return }
-  @meters_since_footstep = 0.0
-  @effects.add(:footstep)
 }
 
 fn swing_doors(seconds: F64) {
@@ -291,16 +253,16 @@ pub fn turn(angle: F64) { @listener.turn(angle) }
 pub fn use_door() {
   door = @door_in_reach?.door else return
   if @locked_doors.has(door) {
-    rattle()
+    noises.rattle()
     return
   }
 
   if @open_doors.has(door) {
     @open_doors.swap_remove(door)
-    @effects.add(:door_closing)
+    noises.make(:door_closing)
   } else {
     @open_doors.add(door)
-    @effects.add(:door_opening)
+    noises.make(:door_opening)
     if not @notes.is_complete() { @doors_tried.add(door) }
   }
 
@@ -308,15 +270,3 @@ pub fn use_door() {
   trouble_sleepers(0.0)
   memory.replace_with(so_far())
 }
-
-// The handle of a locked door clacks several times, where a latch sounds once.
-action rattle() {
-  restart if running
-
-  for _ in 0..4 {
-    @effects.add(:handle)
-    await sleep(90ms)
-  }
-}
-
-pub fn take_effects() -> Set<Effect> { replace(edit @effects, Set()) }

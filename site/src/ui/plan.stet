@@ -5,6 +5,7 @@ import ../house/grid
 import ../house/space
 import ../music/player { Player }
 import ../play/chart { Chart }
+import ./attention
 import ./band
 import ./blueprint { Sheet }
 import ./controls
@@ -15,7 +16,7 @@ import ./warnings { Warnings }
 // The plan shows the routes from one player, but never from one who hasn't been found.
 live traced: Player? = if night.is_dark {
   none
-} else if night.followed is some(player) and night.notes.found.has(player) {
+} else if attention.followed is some(player) and night.notes.found.has(player) {
   player
 } else {
   night.last_found

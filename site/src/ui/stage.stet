@@ -6,6 +6,7 @@ import ../scene/camera { Camera }
 import ../scene/painter { Shot }
 import ../scene/scenery
 import ../scene/traces
+import ./attention
 import ./band
 import ./controls
 import ./night
@@ -45,7 +46,7 @@ fn fit(canvas: HTMLCanvasElement) {
 fn shot(width: F64, height: F64) -> Shot {
   listener = night.listener
   eye = listener.feet + space.up(eye_height)
-  hinted = night.hinted.map(player => night.arrivals_of(player)) else []
+  hinted = attention.hinted.map(player => night.arrivals_of(player)) else []
   Shot {
     camera: Camera {
       eye,
@@ -69,7 +70,7 @@ pub view Stage() {
     <Picture/>
     <header class.under-silence={band.trouble is not none}>
       <p class="place" aria-live="polite">{night.house.place_name(night.cell)}</p>
-      if night.hinted is some(player) {
+      if attention.hinted is some(player) {
         <Readout player={player}/>
       } else if night.last_found is none {
         <Tips/>
@@ -108,7 +109,7 @@ view Picture() {
 
 view Greeting() {
   <div class="greeting" role="status">
-    if night.greet.running and night.last_found is some(player) {
+    if attention.greet.running and night.last_found is some(player) {
       <p style.color={player.color}>
         "You found {player.person}, on the {player.instrument.lower_ascii()}"
       </p>
