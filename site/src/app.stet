@@ -7,6 +7,7 @@ import ./ui/lineup { Lineup }
 import ./ui/night
 import ./ui/plan { LargePlan, Plan }
 import ./ui/roof { Roof }
+import ./ui/screens
 import ./ui/settings
 import ./ui/silence { Silence }
 import ./ui/stage { Stage }
@@ -15,12 +16,12 @@ import ./ui/volume { Volume }
 
 // Any key or click brings back sound that the browser has paused, or that didn't start.
 fn keep_playing() {
-  if night.phase != :street { band.wake() }
+  if screens.current != :street { band.wake() }
 }
 
 fn key_down(event: KeyEvent) {
   keep_playing()
-  if night.phase != :indoors or event.in_text_field or event.ctrl or event.meta or event.alt {
+  if screens.current != :indoors or event.in_text_field or event.ctrl or event.meta or event.alt {
     return
   }
 
@@ -46,7 +47,7 @@ view Page() {
     on.keyup={controls.key_up(event)}
     on.pointerup={keep_playing()}
   >
-    match night.phase {
+    match screens.current {
       :street => <Street/>
       :indoors => <Indoors/>
       :roof => <Roof/>

@@ -1,4 +1,4 @@
-// What's kept of a night, so that it can carry on after a reload.
+// How far a night has got. The page plays on this, and stores it to carry on after a reload.
 import json { Json }
 import math { pi }
 import ../house/building { Building, HouseNumber }
@@ -54,6 +54,19 @@ pub data Bookmark {
 } where seconds_searching >= 0.0
 
 pub Bookmark is Json
+
+// A night that hasn't begun, which is a power cut if the house has beds.
+pub fn Bookmark.fresh(building: Building) -> Bookmark {
+  Bookmark {
+    house: building.number,
+    stance: Stance.of(Walker(building)),
+    open_doors: Set(),
+    visited: [],
+    seconds_searching: 0.0,
+    doors_tried: Set(),
+    sleepers: building.beds.map(_ => Sleep.snoring),
+  }
+}
 
 pub fn Bookmark.is_power_cut(self) -> Bool { not @sleepers.is_empty() }
 

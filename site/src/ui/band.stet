@@ -8,6 +8,7 @@ import ../play/mixer
 import ./attention
 import ./night
 import ./noises
+import ./screens
 import ./settings
 
 // A browser allows sound only after a click or a key press, so this is made then.
@@ -27,7 +28,7 @@ pub live beats = @seconds * F64(@music.tempo) / 60.0
 
 // The engine's clock corrects this, but the players go on moving even if there's no sound.
 task keep_time {
-  run while night.phase != :street
+  run while screens.current != :street
 
   var last_frame = await Window.next_frame()
   loop {
@@ -60,7 +61,7 @@ pub action wake() {
 }
 
 task perform {
-  run while @audio is not none and night.phase != :street
+  run while @audio is not none and screens.current != :street
   restart on @audio, night.house.number
 
   context = @audio else return
@@ -98,7 +99,7 @@ fn play(context: AudioContext) -> Trouble {
     if context.state == :running { @trouble = none }
     gain = (F64(settings.volume) / 100.0).powi(2)
     amplifier.gain.set_target_at_time(gain, context.current_time, 0.05)
-    came_up_at = if night.phase == :roof { came_up_at else context.current_time } else { none }
+    came_up_at = if screens.current == :roof { came_up_at else context.current_time } else { none }
     mix = current_mix(came_up_at.map(then => context.current_time - then))
     effects = noises.take_unplayed()
     played = await kept.run((edit it) => {

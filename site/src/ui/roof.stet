@@ -4,6 +4,7 @@ import ./band
 import ./lineup { Figure }
 import ./night
 import ./results { Best, clock_text, woken_text }
+import ./screens
 import ./silence { Silence }
 import ./skyline { Skyline }
 import ./volume { Volume }
@@ -12,7 +13,7 @@ import ./volume { Volume }
 var pressed_spot: (F64, F64)? = none
 
 pub fn go_up(press: PointerEvent) {
-  night.go_to_the_roof()
+  screens.go_to_the_roof()
 
   // A click that comes from a key has no count, and no spot.
   if press.click_count > 0 { shield(press.client_x, press.client_y) }
@@ -28,7 +29,7 @@ action shield(x: F64, y: F64) {
 }
 
 pub view Roof() {
-  doors = night.doors_tried.size.with_noun("door", "doors")
+  doors = night.so_far.doors_tried.size.with_noun("door", "doors")
   time = clock_text(night.outcome.seconds)
 
   <section class="outdoors">
@@ -53,17 +54,10 @@ pub view Roof() {
         <Best/>
       }
       <div class="row">
-        <button
-          class="primary"
-          on.click={
-            night.choose_power_cut(night.is_power_cut)
-            night.choose_another_house()
-            night.start_afresh()
-          }
-        >
+        <button class="primary" on.click={screens.start_in_another_house()}>
           "Try another house"
         </button>
-        <button on.click={night.go_in()}>"Go back inside"</button>
+        <button on.click={screens.go_indoors()}>"Go back inside"</button>
       </div>
       <div class="volume"><Volume/></div>
     </div>

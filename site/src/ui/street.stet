@@ -3,18 +3,19 @@ import icons { Icon }
 import ../music/player { Player }
 import ../play/notebook { Notebook }
 import ./band
-import ./night
+import ./choice
 import ./results { Best }
+import ./screens
 import ./skyline { Skyline }
 
-fn go_in() {
+fn start_afresh() {
   band.wake()
-  night.start_afresh()
+  screens.start_afresh()
 }
 
 fn carry_on() {
   band.wake()
-  night.carry_on()
+  screens.carry_on()
 }
 
 pub view Street() {
@@ -24,7 +25,7 @@ pub view Street() {
       <Facade/>
     </svg>
     <div class="welcome">
-      <p class="when">"2 a.m., {night.house.number} Cadence Street"</p>
+      <p class="when">"2 a.m., {choice.house.number} Cadence Street"</p>
       <h1>"The Band Downstairs"</h1>
       <p class="about">
         "Five musicians are playing one tune, in five different rooms. Walk the dark halls and find them by ear."
@@ -34,8 +35,8 @@ pub view Street() {
       </p>
       <PowerCut/>
       <Best/>
-      if night.remembered is some(kept) {
-        found = Notebook.retrace(night.house, kept.visited).found.size
+      if screens.remembered is some(kept) {
+        found = Notebook.retrace(choice.house, kept.visited).found.size
         kind = if kept.is_power_cut() { "in a power cut" } else { "on an ordinary night" }
         <p class="so-far">
           <Icon name={icons.headphones}/>
@@ -47,17 +48,19 @@ pub view Street() {
         <button
           class="primary"
           autofocus
-          on.click={if night.remembered is none { go_in() } else { carry_on() }}
+          on.click={if screens.remembered is none { start_afresh() } else { carry_on() }}
         >
-          if night.remembered is none {
+          if screens.remembered is none {
             <Icon name={icons.headphones}/>"Put on headphones and go in"
           } else {
             "Carry on"
           }
         </button>
-        if night.remembered is not none { <button on.click={go_in()}>"Start again"</button> }
+        if screens.remembered is not none {
+          <button on.click={start_afresh()}>"Start again"</button>
+        }
       </div>
-      <button class="link" on.click={night.choose_another_house()}>"Try another house"</button>
+      <button class="link" on.click={choice.pick_another_house()}>"Try another house"</button>
     </div>
   </section>
 }
@@ -69,8 +72,8 @@ view PowerCut() {
         type="checkbox"
         role="switch"
         aria-describedby="about-power-cut"
-        checked={night.wants_power_cut}
-        on.change={night.choose_power_cut(checked)}
+        checked={choice.wants_power_cut}
+        on.change={choice.set_power_cut(checked)}
       />
       "Power cut"
     </label>
@@ -98,7 +101,7 @@ view Facade() {
     }
     <path fill="#1f4a48" stroke="#54393c" stroke-width="8" d="M218 640v-100h84v100M260 540v100"/>
     <path fill="#f3cf8a" stroke="#54393c" stroke-width="8" d="M218 540a42 46 0 0 1 84 0z"/>
-    <text x="260" y="530">"{night.house.number}"</text>
+    <text x="260" y="530">"{choice.house.number}"</text>
   </g>
   <rect y="868" width="1600" height="32" fill="#090a12"/>
 }
