@@ -3,6 +3,7 @@ import ./music/player { Player }
 import ./ui/attention
 import ./ui/band
 import ./ui/controls
+import ./ui/doors
 import ./ui/lineup { Lineup }
 import ./ui/night
 import ./ui/plan { LargePlan, Plan }
@@ -27,7 +28,7 @@ fn key_down(event: KeyEvent) {
 
   controls.key_down(event)
   if event.repeat { return }
-  if event.code == "KeyE" { night.use_door() }
+  if event.code == "KeyE" { doors.work() }
   for i, player in Player.all {
     if is_number_key(event, i + 1) { attention.follow(player) }
   }

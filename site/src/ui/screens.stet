@@ -2,7 +2,9 @@
 import ../play/bookmark { Bookmark }
 import ./attention
 import ./choice
+import ./doors
 import ./memory
+import ./neighbors
 import ./night
 
 pub type Screen = street | indoors | roof
@@ -36,6 +38,7 @@ pub fn start_in_another_house() {
 // Every night begins here, fresh or not, and replaces all of the one before.
 fn begin(bookmark: Bookmark) {
   night.begin(choice.house_for(bookmark.is_power_cut()), bookmark)
+  doors.settle()
   attention.hear_everyone()
   go_indoors()
 }
@@ -49,7 +52,7 @@ pub fn go_indoors() {
 
 pub fn go_to_the_roof() {
   @current = :roof
-  night.drop_complaints()
+  neighbors.drop_complaints()
 }
 
 // This is for walking and time. A door, a discovery or a waking is saved as it happens.

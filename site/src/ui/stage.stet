@@ -9,9 +9,11 @@ import ../scene/traces
 import ./attention
 import ./band
 import ./controls
+import ./doors
 import ./night
 import ./readout { Readout }
 import ./roof
+import ./walking
 import ./warnings { Warnings }
 
 const eye_height = 1.55
@@ -27,7 +29,7 @@ fn animate(canvas: HTMLCanvasElement) {
 
     // A hidden tab gets no frames, so a long gap counts as a short one.
     seconds = min(now - last_frame, 125.0) / 1000.0
-    night.advance(controls.intent(), seconds)
+    walking.advance(controls.intent(), seconds)
     last_frame = now
     fit(canvas)
     painter.paint(pen, night.house, @dressing, shot(F64(canvas.width), F64(canvas.height)))
@@ -56,7 +58,7 @@ fn shot(width: F64, height: F64) -> Shot {
       height,
     },
     cell: listener.cell,
-    swings: night.swings,
+    swings: doors.swings,
     beats: band.beats,
     traces: hinted.flat_map(arrival => traces.of(night.house, arrival, band.beats)),
     is_dark: night.is_dark,
@@ -83,7 +85,7 @@ pub view Stage() {
         "That's all five. Go up to the roof"
       </button>
     }
-    if night.door_in_reach is some(nearby) { <DoorButton nearby={nearby}/> }
+    if doors.in_reach is some(nearby) { <DoorButton nearby={nearby}/> }
     <controls.Pad/>
   </section>
 }
@@ -100,7 +102,7 @@ view Picture() {
     on.mount={await animate(element)}
     on.pointerdown={if event.button == 0 { @dragging = event.id }}
     on.pointermove={
-      if @dragging == event.id { night.turn(event.dx / event.width * radians_across) }
+      if @dragging == event.id { walking.turn(event.dx / event.width * radians_across) }
     }
     on.pointerup={if @dragging == event.id { @dragging = none }}
     on.pointercancel={@dragging = none}
@@ -145,7 +147,7 @@ view DoorButton(nearby: NearbyDoor) {
     "Open the door"
   }
 
-  <button class="door" on.click={night.use_door()}>
+  <button class="door" on.click={doors.work()}>
     "{words}{whereabouts(nearby.bearing.to_degrees().to_int_clamped())}"
     <kbd aria-hidden="true">"E"</kbd>
   </button>

@@ -1,4 +1,5 @@
 // Says that a neighbor is stirring, or who has just been woken.
+import ./neighbors
 import ./night
 
 pub view Warnings() {
@@ -6,6 +7,6 @@ pub view Warnings() {
     if night.sleepers.any(sleeper => sleeper is :stirring(_)) {
       <p>"Someone is stirring. Shut a door"</p>
     }
-    for apartment in night.complaints { <p class="woke">"You woke {apartment}"</p> }
+    for apartment in neighbors.complaints { <p class="woke">"You woke {apartment}"</p> }
   </div>
 }
