@@ -41,5 +41,5 @@ pub fn work() {
 
   // A door that's shut for less than a frame is still a break.
   neighbors.trouble(0.0)
-  memory.replace_with(night.so_far)
+  memory.take_over(night.so_far)
 }

@@ -5,37 +5,48 @@ import ../house/building { HouseNumber }
 import ../play/bests { Bests, Outcome }
 import ../play/bookmark { Bookmark }
 
-// Of several tabs, the one with the latest `went_in` has its night kept. Walking or working a door
-// counts as going in again.
-pub data Memory { bookmark: Bookmark, went_in: Moment }
-pub Memory is Json
+// Of several tabs, the one that took the memory over last has its night kept. Older pages did that
+// only on going in, which is what the stored key still says.
+pub data Memory { bookmark: Bookmark, taken_over_at: Moment }
+pub Memory is Json { taken_over_at as "went_in" }
 
 live stored = storage.slot<Memory?>("night", none, shows_notice: false)
-var went_in = Clock.now()
+
+// When this tab last took it over.
+var taken_over_at = Clock.now()
 
 pub live bookmark = @stored.value?.bookmark
 
 // A tab that the browser has frozen misses what the others save.
 pub fn catch_up() { @stored.read_again() }
 
-// Whether another night has been played since this tab's.
-pub fn is_superseded() -> Bool {
+// Whether another tab has taken the memory over since this one did.
+pub fn is_another_tabs() -> Bool {
   catch_up()
-  @stored.value is some(newest) and newest.went_in > @went_in
+  @stored.value is some(newest) and newest.taken_over_at > @taken_over_at
 }
 
-// This is for what the listener does. It's dated after what it replaces, even if the clock has been
-// set back, or else that night's tab would save over it.
-pub fn replace_with(night: Bookmark) {
+// This is for going in, walking or working a door. It's dated after what it replaces, even if the
+// clock has been set back, or else that night's tab would save over it.
+pub fn take_over(night: Bookmark) {
   catch_up()
   now = Clock.now()
-  @went_in = if @stored.value is some(newest) { max(now, newest.went_in + 1ms) } else { now }
-  @stored.set(Memory { bookmark: night, went_in: @went_in })
+  @taken_over_at = if @stored.value is some(newest) {
+    max(now, newest.taken_over_at + 1ms)
+  } else {
+    now
+  }
+
+  store(night)
 }
 
-// This is for what happens by itself.
-pub fn update(night: Bookmark) {
-  if not is_superseded() { @stored.set(Memory { bookmark: night, went_in: @went_in }) }
+// This is for what happens by itself, which leaves another tab's night alone.
+pub fn save_if_ours(night: Bookmark) {
+  if not is_another_tabs() { store(night) }
+}
+
+fn store(night: Bookmark) {
+  @stored.set(Memory { bookmark: night, taken_over_at: @taken_over_at })
 }
 
 // These have their own slot, so that neither they nor the night is lost if the other can't be read.

@@ -22,7 +22,7 @@ pub fn trouble(seconds: F64) {
     night.note_sleep(sleeper, after)
     if after == :awake {
       complain(night.house.room_at(bed).apartment else panic("a bed is in an apartment"))
-      memory.update(night.so_far)
+      memory.save_if_ours(night.so_far)
     }
   }
 }
@@ -36,7 +36,7 @@ pub fn lock_up() {
   if not night.open_doors.has_any(night.locked_doors) { return }
   night.shut_locked_doors()
   noises.make(:door_closing)
-  memory.update(night.so_far)
+  memory.save_if_ours(night.so_far)
 }
 
 // Someone who has been woken bangs on the pipes, and is named on the screen for five seconds.

@@ -47,7 +47,7 @@ fn begin(bookmark: Bookmark) {
 pub fn go_indoors() {
   @current = :indoors
   choice.update_link()
-  memory.replace_with(night.so_far)
+  memory.take_over(night.so_far)
 }
 
 pub fn go_to_the_roof() {
@@ -61,6 +61,6 @@ task keep_saving {
 
   loop {
     await sleep(500ms)
-    memory.update(night.so_far)
+    memory.save_if_ours(night.so_far)
   }
 }

@@ -16,7 +16,7 @@ pub fn advance(intent: Intent, seconds: F64) {
   if not night.notes.visited.has(night.cell) { explore() }
 
   // This goes by the intent, since a door that swings shut can move someone who's standing still.
-  if intent.is_walking() and memory.is_superseded() { memory.replace_with(night.so_far) }
+  if intent.is_walking() and memory.is_another_tabs() { memory.take_over(night.so_far) }
 }
 
 fn step(intent: Intent, seconds: F64) {
@@ -36,7 +36,7 @@ fn explore() {
   (found_before, was_dark) = (night.last_found, night.is_dark)
   night.note_new_cell()
   if was_dark and not night.is_dark { end_the_power_cut() }
-  memory.update(night.so_far)
+  memory.save_if_ours(night.so_far)
   if night.last_found is some(player) and found_before != player { attention.greet(player) }
 }
 
