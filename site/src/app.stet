@@ -1,9 +1,9 @@
 // The Band Downstairs: find five musicians in a dark building, by ear.
 import ./music/player { Player }
 import ./ui/attention
-import ./ui/band
 import ./ui/controls
 import ./ui/doors
+import ./ui/headphones
 import ./ui/lineup { Lineup }
 import ./ui/night
 import ./ui/plan { LargePlan, Plan }
@@ -17,7 +17,7 @@ import ./ui/volume { Volume }
 
 // Any key or click brings back sound that the browser has paused, or that didn't start.
 fn keep_playing() {
-  if screens.current != :street { band.wake() }
+  if screens.current != :street { headphones.ask_for_sound() }
 }
 
 fn key_down(event: KeyEvent) {

@@ -6,9 +6,9 @@ import ../house/space
 import ../music/player { Player }
 import ../play/chart { Chart }
 import ./attention
-import ./band
 import ./blueprint { Sheet }
 import ./controls
+import ./headphones
 import ./night
 import ./silence { Silence }
 import ./warnings { Warnings }
@@ -54,9 +54,9 @@ pub view LargePlan(on.close) {
     on.close={on.close()}
     on.click={on.close()}
     // A dialog keeps its keys and clicks from the page, which would otherwise see to these.
-    on.keydown={band.wake()}
+    on.keydown={headphones.ask_for_sound()}
     on.keyup={controls.key_up(event)}
-    on.pointerup={band.wake()}
+    on.pointerup={headphones.ask_for_sound()}
   >
     <Silence/>
     <Plan sheet={@sheet}/>

@@ -1,5 +1,5 @@
 // Says that the sound didn't start, on each screen that should have it.
-import ./band { Trouble }
+import ./headphones { Trouble }
 
 table advice(trouble: Trouble) -> Str {
   :connection => "There's no sound. Check your connection, then tap or press a key to try again."
@@ -7,7 +7,7 @@ table advice(trouble: Trouble) -> Str {
 }
 
 pub view Silence() {
-  trouble = band.trouble else return
+  trouble = headphones.trouble else return
 
   <p class="silence" role="alert">{advice(trouble)}</p>
 }

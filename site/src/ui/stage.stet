@@ -10,6 +10,7 @@ import ./attention
 import ./band
 import ./controls
 import ./doors
+import ./headphones
 import ./night
 import ./readout { Readout }
 import ./roof
@@ -70,7 +71,7 @@ fn shot(width: F64, height: F64) -> Shot {
 pub view Stage() {
   <section class="stage" id="stage" tabindex="-1">
     <Picture/>
-    <header class.under-silence={band.trouble is not none}>
+    <header class.under-silence={headphones.trouble is not none}>
       <p class="place" aria-live="polite">{night.house.place_name(night.cell)}</p>
       if attention.hinted is some(player) {
         <Readout player={player}/>

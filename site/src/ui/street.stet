@@ -2,19 +2,19 @@
 import icons { Icon }
 import ../music/player { Player }
 import ../play/notebook { Notebook }
-import ./band
 import ./choice
+import ./headphones
 import ./results { Best }
 import ./screens
 import ./skyline { Skyline }
 
 fn start_afresh() {
-  band.wake()
+  headphones.ask_for_sound()
   screens.start_afresh()
 }
 
 fn carry_on() {
-  band.wake()
+  headphones.ask_for_sound()
   screens.carry_on()
 }
 

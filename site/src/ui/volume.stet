@@ -1,5 +1,5 @@
 // The Volume slider, which is on each screen that has sound.
-import ./band
+import ./headphones
 import ./settings
 
 pub view Volume(...input) {
@@ -14,7 +14,7 @@ pub view Volume(...input) {
       on.input={settings.set_volume(value)}
       // The arrows work the slider for someone who tabs to it, so the page doesn't hear them.
       on.keydown={
-        band.wake()
+        headphones.ask_for_sound()
         if event.key.starts_with("Arrow") { event.stop_propagation() }
       }
       ...
