@@ -1,8 +1,7 @@
 #!/usr/bin/env node
 // Presses the number pad's keys in a real browser, since a page test has no names for them.
 import assert from "node:assert/strict"
-import { setTimeout as sleep } from "node:timers/promises"
-import { withTab } from "./support/chromium.mjs"
+import { withPage } from "./support/driver.mjs"
 
 const instruments = ["Double bass", "Drums", "Piano", "Vibraphone", "Saxophone"]
 const frenchTopRow = [..."à&é\"'(-è_ç"]
@@ -12,18 +11,17 @@ const shift = 8
 // This runs in the page, and gives the instrument that's being listened for once it's been drawn.
 async function followed() {
   await new Promise(requestAnimationFrame)
-  return document.querySelector("[aria-pressed=true] strong")?.textContent ?? "everyone"
+  return one("[aria-pressed=true] strong")?.textContent ?? "everyone"
 }
 
-await withTab(process.env.SITE, async ({ send, run, address }) => {
+await withPage(async ({ run, goIn, press, visit }) => {
   async function expectToChoose(key, expected) {
-    for (const type of ["keyDown", "keyUp"]) await send("Input.dispatchKeyEvent", { type, ...key })
+    await press(key)
     assert.equal(await run(`(${followed})()`), expected, `expected ${expected} after ${JSON.stringify(key)}`)
   }
 
-  await send("Page.navigate", { url: `${address}/?house=12` })
-  while (!await run(`!!document.querySelector(".welcome button")`)) await sleep(100)
-  await run(`document.querySelector(".welcome button").click()`)
+  await visit(12)
+  await goIn()
 
   await expectToChoose({ code: "Numpad2", key: "2" }, "Drums")
   await expectToChoose({ code: "Numpad2", key: "2" }, "everyone")

@@ -1,8 +1,7 @@
 #!/usr/bin/env node
 // Listens to the built page in a real browser, which a page test can't do.
 import assert from "node:assert/strict"
-import { setTimeout as sleep } from "node:timers/promises"
-import { withTab } from "./support/chromium.mjs"
+import { withPage } from "./support/driver.mjs"
 
 // This runs in the page, and taps whatever is connected to the headphones.
 function installTap() {
@@ -53,16 +52,7 @@ function installTap() {
   }
 }
 
-// This runs in the page too. It holds a key for a frame, or until `isDone` says to let go.
-async function hold(code, isDone = () => true) {
-  const send = type => document.querySelector("main").dispatchEvent(new KeyboardEvent(type, { code, bubbles: true }))
-  send("keydown")
-  do await new Promise(requestAnimationFrame)
-  while (!isDone())
-  send("keyup")
-}
-
-await withTab(process.env.SITE, async ({ send, run, address }) => {
+await withPage(async ({ run, goIn, runInEachPage, visit }) => {
   async function expectToHear(what, isRight) {
     const heard = await run("listen()")
     console.log(what, JSON.stringify(heard))
@@ -70,11 +60,9 @@ await withTab(process.env.SITE, async ({ send, run, address }) => {
     return heard
   }
 
-  await send("Page.enable")
-  await send("Page.addScriptToEvaluateOnNewDocument", { source: `(${installTap})()` })
-  await send("Page.navigate", { url: `${address}/?house=12` })
-  while (!await run(`!!document.querySelector(".welcome button")`)) await sleep(100)
-  await run(`document.querySelector(".welcome button").click()`)
+  await runInEachPage(`(${installTap})()`)
+  await visit(12)
+  await goIn()
 
   await expectToHear("the band, muffled", ({ lows, highs }) => lows.left > -50 && highs.left < lows.left - 6)
 
@@ -90,21 +78,17 @@ await withTab(process.env.SITE, async ({ send, run, address }) => {
 
   // This goes back to hearing everyone, and walks two cells to the drummer's door.
   await run(`document.querySelectorAll(".lineup button")[0].click()`)
-  await run(`(${hold})("KeyW", () => document.querySelector(".you").getAttribute("cx") > 150)`)
+  await run(`hold("KeyW", () => one(".you").getAttribute("cx") > 150)`)
   const shut = await expectToHear("the cymbals through the door", ({ cymbals }) => cymbals > -80)
 
   // A closed door takes 8.4 dB from the highs, and the drumming itself varies by nearly 2.
-  await run(`(${hold})("KeyE")`)
+  await run(`hold("KeyE")`)
   const open = await expectToHear("them louder once it's opened", ({ cymbals }) =>
     Math.abs(cymbals - shut.cymbals - 8.4) < 3)
-  await run(`(${hold})("KeyE")`)
+  await run(`hold("KeyE")`)
   await expectToHear("them softer once it's closed", ({ cymbals }) =>
     Math.abs(open.cymbals - cymbals - 8.4) < 3)
 
-  await run(`{
-    const slider = document.querySelector("input[type=range]")
-    slider.value = 0
-    slider.dispatchEvent(new Event("input", { bubbles: true }))
-  }`)
+  await run("setVolume(0)")
   await expectToHear("nothing at no volume", ({ lows }) => lows.left < -90 && lows.right < -90)
 })

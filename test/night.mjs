@@ -1,8 +1,6 @@
 #!/usr/bin/env node
 // Plays a whole night in a real browser, and listens on the roof and in the next house.
-import assert from "node:assert/strict"
-import { setTimeout as sleep } from "node:timers/promises"
-import { withTab } from "./support/chromium.mjs"
+import { withPage } from "./support/driver.mjs"
 
 // This runs in the page, and taps each thing that's connected to the headphones.
 function installTaps() {
@@ -36,12 +34,10 @@ function hurryFrames() {
 
 // And this. It follows the readout's arrow for each player's highs, and opens any door that stops it.
 async function findEveryone() {
-  const one = selector => document.querySelector(selector)
-  const send = (type, code) => one("main").dispatchEvent(new KeyboardEvent(type, { code, bubbles: true }))
   async function press(code) {
-    send("keydown", code)
+    sendKey("keydown", code)
     await new Promise(resolve => requestAnimationFrame(() => setTimeout(resolve)))
-    send("keyup", code)
+    sendKey("keyup", code)
   }
 
   for (const [i, card] of document.querySelectorAll(".lineup button").entries()) {
@@ -62,27 +58,7 @@ async function findEveryone() {
   }
 }
 
-await withTab(process.env.SITE, async ({ send, run, address }) => {
-  async function expectSoon(what, condition) {
-    for (let tries = 0; !await run(condition); tries++) {
-      assert(tries < 300, `expected ${what}`)
-      await sleep(50)
-    }
-    console.log(what)
-  }
-
-  async function click(selector) {
-    const box = await run(`document.querySelector("${selector}").getBoundingClientRect().toJSON()`)
-    const at = { x: box.x + box.width / 2, y: box.y + box.height / 2, button: "left", clickCount: 1 }
-    for (const type of ["mousePressed", "mouseReleased"]) await send("Input.dispatchMouseEvent", { type, ...at })
-  }
-
-  async function pressIn(selector) {
-    await run(`document.querySelector("${selector}").focus()`)
-    const key = { key: "ArrowRight", code: "ArrowRight", windowsVirtualKeyCode: 39 }
-    for (const type of ["keyDown", "keyUp"]) await send("Input.dispatchKeyEvent", { type, ...key })
-  }
-
+await withPage(async ({ run, click, expectSoon, pressIn, resize, runInEachPage, visit }) => {
   // A browser may pause the sound, as it does for a phone call. Any key or click brings it back.
   async function expectToResume(selectors) {
     for (const selector of selectors) {
@@ -94,11 +70,9 @@ await withTab(process.env.SITE, async ({ send, run, address }) => {
     }
   }
 
-  await send("Page.enable")
-  await send("Emulation.setDeviceMetricsOverride", { width: 800, height: 520, deviceScaleFactor: 1, mobile: false })
-  await send("Page.addScriptToEvaluateOnNewDocument", { source: `(${installTaps})(); (${hurryFrames})()` })
-  await send("Page.navigate", { url: `${address}/?house=12` })
-  while (!await run(`!!document.querySelector(".welcome button")`)) await sleep(100)
+  await resize(800, 520)
+  await runInEachPage(`(${installTaps})(); (${hurryFrames})()`)
+  await visit(12)
   await click(".welcome button")
   await expectSoon("the band, muffled", "decibels()[0] > -50")
 

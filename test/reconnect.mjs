@@ -2,20 +2,21 @@
 // Goes in with no connection on an upright phone, gets it back, and listens for the band.
 import assert from "node:assert/strict"
 import { setTimeout as sleep } from "node:timers/promises"
-import { withTab } from "./support/chromium.mjs"
-import { finished, outage } from "./support/outage.mjs"
+import { withPage } from "./support/driver.mjs"
+import { allFive } from "./support/nights.mjs"
+import { outage } from "./support/outage.mjs"
 
-await withTab(process.env.SITE, async tab => {
-  const { run, connection } = tab
-  const { activate, carryOn, expectMessage, expectSoon, listen, resize, tap } = await outage(tab)
-  const result = () => run(`document.querySelector(".ending p").textContent`)
+await withPage(async page => {
+  const { run, connection, activate, expectSoon, resize, tap } = page
+  const { carryOn, expectMessage, listen } = await outage(page)
+  const result = () => run(`one(".ending p").textContent`)
 
-  await resize(390, 664)
-  await carryOn(finished, { isDown: false })
+  await resize(390, 664, { mobile: true })
+  await carryOn(allFive, { isDown: false })
   const usual = await listen(2)
   assert.equal(await run("changes"), 0, "expected no message with a good connection")
 
-  await carryOn(finished, { isDown: true })
+  await carryOn(allFive, { isDown: true })
   await expectMessage("indoors")
   await activate(".encore")
   await expectMessage("on the roof")

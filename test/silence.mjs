@@ -2,26 +2,16 @@
 // Wherever the page has no sound for want of a connection, it says so, and any press mends it.
 import assert from "node:assert/strict"
 import { setTimeout as sleep } from "node:timers/promises"
-import { withTab } from "./support/chromium.mjs"
-import { atMinasDoor, finished, outage } from "./support/outage.mjs"
+import { withPage } from "./support/driver.mjs"
+import { allFive, atMinasDoor } from "./support/nights.mjs"
+import { outage } from "./support/outage.mjs"
 
 const windows = [[320, 568], [375, 553], [390, 664], [568, 320], [667, 375], [844, 390], [1366, 625], [1280, 800]]
 const sleepers = ["snoring", "snoring", "snoring"]
 
-await withTab(process.env.SITE, async tab => {
-  const { send, run, connection } = tab
-  const { activate, carryOn, expectMessage, expectSoon, listen, middleOf, resize, tap } = await outage(tab)
-
-  async function click(selector) {
-    const at = { ...await middleOf(selector), button: "left", clickCount: 1 }
-    for (const type of ["mousePressed", "mouseReleased"]) await send("Input.dispatchMouseEvent", { type, ...at })
-  }
-
-  async function pressIn(selector) {
-    await run(`document.querySelector("${selector}").focus()`)
-    const key = { key: "ArrowRight", code: "ArrowRight", windowsVirtualKeyCode: 39 }
-    for (const type of ["keyDown", "keyUp"]) await send("Input.dispatchKeyEvent", { type, ...key })
-  }
+await withPage(async page => {
+  const { run, connection, activate, click, expectSoon, pressIn, resize, runInEachPage, tap } = page
+  const { carryOn, expectMessage, listen } = await outage(page)
 
   async function expectMessageAtEitherEnd(where) {
     for (const top of [5000, 0]) {
@@ -32,15 +22,15 @@ await withTab(process.env.SITE, async tab => {
 
   for (const [width, height] of windows) {
     const size = `at ${width} by ${height}`
-    await resize(width, height)
+    await resize(width, height, { mobile: true })
     await carryOn({ ...atMinasDoor, sleepers }, { isDown: true })
     await activate(".door")
-    await expectSoon("a warning", `!!document.querySelector(".warnings p")`)
+    await expectSoon("a warning", `!!one(".warnings p")`)
     await expectMessageAtEitherEnd(`beside a warning ${size}`)
     await activate(".show-plan")
     await expectMessage(`on the large plan ${size}`)
 
-    await carryOn({ ...finished, sleepers }, { isDown: true })
+    await carryOn({ ...allFive, sleepers }, { isDown: true })
     await expectMessageAtEitherEnd(`with all five found ${size}`)
     await activate(".encore")
     await expectMessageAtEitherEnd(`on the roof ${size}`)
@@ -49,7 +39,7 @@ await withTab(process.env.SITE, async tab => {
   }
 
   // Each has the buttons that lead to a screen, and a press to make there.
-  await resize(667, 375)
+  await resize(667, 375, { mobile: true })
   for (const [way, press, selector] of [
     [[], pressIn, ".stage"],
     [[], pressIn, "[type=range]"],
@@ -61,7 +51,7 @@ await withTab(process.env.SITE, async tab => {
     [[".encore", ".ending .primary"], click, "canvas"],
   ]) {
     console.log(...way, press.name, selector)
-    await carryOn(finished, { isDown: true })
+    await carryOn(allFive, { isDown: true })
     for (const button of way) await activate(button)
     await sleep(400)
     connection.isDown = false
@@ -70,7 +60,7 @@ await withTab(process.env.SITE, async tab => {
   }
 
   // A request may be slow to fail, and the connection back by then.
-  await carryOn(finished, { isDown: true })
+  await carryOn(allFive, { isDown: true })
   await sleep(600)
   connection.delay = 1500
   await tap("h1")
@@ -92,8 +82,8 @@ await withTab(process.env.SITE, async tab => {
 
   // The browser is named when it's the one at fault.
   for (const source of ["delete BaseAudioContext.prototype.audioWorklet", "delete window.AudioContext"]) {
-    await send("Page.addScriptToEvaluateOnNewDocument", { source })
-    await carryOn(finished, { isDown: false })
-    await expectSoon(`a message after ${source}`, `/no sound.*browser/.test(document.querySelector("[role=alert]")?.textContent)`)
+    await runInEachPage(source)
+    await carryOn(allFive, { isDown: false })
+    await expectSoon(`a message after ${source}`, `/no sound.*browser/.test(one("[role=alert]")?.textContent)`)
   }
 })

@@ -1,19 +1,19 @@
 #!/usr/bin/env node
 // Records the built page beside a sleeper, and compares that with the same bars of an ordinary night.
-import { withTab } from "./support/chromium.mjs"
-import { expectWithin, recorder } from "./support/recorder.mjs"
+import { withPage } from "./support/driver.mjs"
+import { expectWithin } from "./support/meter.mjs"
+import { at3A, inside3A, minasRoom, roomsOfAllButMina } from "./support/nights.mjs"
+import { recorder } from "./support/recorder.mjs"
 
-// The first of house 12's sleepers is in 3A.
-const outside = { stance: { cell: 21, x: 3, y: 5, heading: 3 }, visited: [21] }
-const inside = { stance: { cell: 126, x: 3, y: 7, heading: 3 }, visited: [21] }
-const finished = { ...inside, visited: [279, 91, 168, 213, 259] }
+const inside = { ...at3A, stance: inside3A }
+const finished = { ...inside, visited: [minasRoom, ...roomsOfAllButMina] }
 const oneAsleep = ["snoring", "awake", "awake"]
-const goingUp = { script: `document.querySelector(".encore").click()` }
+const goingUp = { script: `one(".encore").click()` }
 
-await withTab(process.env.SITE, async tab => {
-  const record = await recorder(tab)
+await withPage(async page => {
+  const record = await recorder(page)
 
-  const [hall, snoring] = [await record(2, outside, []), await record(2, outside, oneAsleep)]
+  const [hall, snoring] = [await record(2, at3A, []), await record(2, at3A, oneAsleep)]
   expectWithin("a snore through a shut door", snoring(0, 2) - hall(0, 2), 3, 12)
 
   const [room, woken] = [await record(7, inside, []), await record(7, inside, oneAsleep)]
