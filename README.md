@@ -214,7 +214,7 @@ Sound takes no time to cross the building, so a distant player doesn't lag eithe
   it, and every apartment's rooms can be shut. A simulated listener who walks toward the highs gets
   past the furniture and doors to each player from the start, and also to all five in one shuffled
   order, leaving the doors open. In generated cases it sets out from any cell, with any doors open
-  (play/street.tests).
+  (play/search.tests).
 - Only tested, in generated cases: someone who blunders round a player or a bed, at any frame
   rates, always has room to stand and can walk away (play/walker.tests).
 
@@ -228,7 +228,7 @@ Sound takes no time to cross the building, so a distant player doesn't lag eithe
   their rooms count as found (play/notebook.stet).
 - Only tested, in generated cases: that check of room to stand. Wherever someone has blundered,
   their night is accepted, and has the same routes and mix (play/bookmark.tests). From a spot that's
-  accepted, even one written by hand, the highs lead to all five (play/street.tests).
+  accepted, even one written by hand, the highs lead to all five (play/search.tests).
 - Only tested: what the page saves and when, and that it puts the listener, the doors, the time and
   the sleepers back as they were. So are what the street offers, and which of several tabs is kept
   (ui/memory.tests and warnings.tests, and test/back.mjs for Back).

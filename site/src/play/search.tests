@@ -1,4 +1,4 @@
-// Plays every house on the street, with its furniture, its doors and its acoustics.
+// Searches every house by ear, past its furniture and its doors.
 import random
 import ../acoustics/hearing
 import ../acoustics/survey
@@ -6,25 +6,35 @@ import ../acoustics/transmission { Fabric }
 import ../house/architect
 import ../house/building { Building, HouseNumber }
 import ../music/player { Player }
+import ../neighbors/disturbance
+import ../neighbors/slumber { Sleep }
 import ./bookmark { Bookmark, Stance }
 import ./notebook { Notebook }
 import ./walker { Intent, Walker }
 
-data Search {
+pub type Search {
   house: Building,
   fabric: Fabric,
   walker: Walker,
+  shuts_doors: Bool,
   open_doors: Set<Size> = Set(),
-  notes: Notebook = Notebook(),
+  noisy_beds: List<Size> = [],
+  pub notes: Notebook = Notebook(),
+  pub sleepers: List<Sleep>,
 }
 
-fn Search.new(number: HouseNumber) -> Search {
-  house = architect.design(number)
-  Search { fabric: Fabric.of(house.layout), walker: Walker(house), house }
+pub fn Search.new(take house: Building, shuts_doors: Bool = false) -> Search {
+  Search {
+    fabric: Fabric.of(house.layout),
+    walker: Walker(house),
+    sleepers: house.beds.map(_ => Sleep.snoring),
+    house,
+    shuts_doors,
+  }
 }
 
 // Walks toward a player's high notes with its eyes shut, and opens any door that it's stopped by.
-fn Search.finds_by_ear(edit self, player: Player) -> Bool {
+pub fn Search.finds_by_ear(edit self, player: Player) -> Bool {
   var arrivals = hearing.listen(@house, @fabric, @open_doors, @walker.cell)
   for _ in 0..1200 {
     @notes.visit(@house, @walker.cell)
@@ -34,10 +44,18 @@ fn Search.finds_by_ear(edit self, player: Player) -> Bool {
     before = copy @walker
     @walker.heading = highs.heading(@house, @walker.feet)
     @walker.advance(@house, @open_doors, Intent { forward: 1.0 }, 0.1)
+    @let_pass(100ms)
 
+    has_crossed = @walker.cell != before.cell
     is_stopped = (@walker.feet - before.feet).length() < 0.1
-    if is_stopped and @walker.door_in_reach(@house) is some(nearby) { @open_doors.add(nearby.door) }
-    if is_stopped or @walker.cell != before.cell {
+    if has_crossed and @shuts_doors {
+      @walker.heading = (@house.center(before.cell) - @walker.feet).heading()
+      @leave_door_in_reach(is_open: false)
+    } else if is_stopped {
+      @leave_door_in_reach(is_open: true)
+    }
+
+    if has_crossed or is_stopped {
       arrivals = hearing.listen(@house, @fabric, @open_doors, @walker.cell)
     }
   }
@@ -45,11 +63,28 @@ fn Search.finds_by_ear(edit self, player: Player) -> Bool {
   false
 }
 
+// It takes three seconds to turn to a door and work it.
+fn Search.leave_door_in_reach(edit self, is_open: Bool) {
+  door = @walker.door_in_reach(@house)?.door else return
+  if @open_doors.has(door) == is_open { return }
+  @let_pass(3s)
+  if is_open { @open_doors.add(door) } else { @open_doors.swap_remove(door) }
+  @noisy_beds =
+    @house.beds.filter(bed => disturbance.is_disturbed(@house, @fabric, @open_doors, bed))
+}
+
+fn Search.let_pass(edit self, time: Duration) {
+  for i, bed in @house.beds {
+    has_visitor = @house.share_room(@walker.cell, bed)
+    @sleepers[i] = @sleepers[i].after(Size(time.micros()), @noisy_beds.has(bed), has_visitor)
+  }
+}
+
 test "in every house, following the highs leads to each player within two minutes" {
   set_time_limit(5m)
   player = each(Player.bass, Player.drums, Player.piano, Player.vibes, Player.sax)
   for number in 1..=999 {
-    var search = Search(number)
+    var search = Search(architect.design(number))
     expect search.finds_by_ear(player)
   }
 }
@@ -58,7 +93,9 @@ test "in every house, a whole night goes from room to room by ear, and leaves th
   set_time_limit(5m)
   third = each(0..3)
   for number in 333 * third + 1..=333 * (third + 1) {
-    var search = Search(number), order = Player.all.list(), rng = random.new(number)
+    var search = Search(architect.design(number))
+    var order = Player.all.list()
+    var rng = random.new(number)
     rng.shuffle(edit order)
     for player in order {
       expect search.finds_by_ear(player) and search.notes.found.has(player)
@@ -74,7 +111,7 @@ test "the highs lead to a player from wherever someone has wandered, whichever d
   seed: u16,
   player: Player,
 ) {
-  var search = Search(number)
+  var search = Search(architect.design(number))
   cell = place % search.house.layout.cells.size
   if search.house.seats.has(cell) { return }
   search.walker = Walker { cell, feet: search.house.center(cell), heading: 0.0 }
@@ -84,7 +121,7 @@ test "the highs lead to a player from wherever someone has wandered, whichever d
 
 test "the highs lead out of a back room with its doors shut, and not into its wall or ceiling" {
   (number, cell, player) = each((3, 199, Player.piano), (5, 293, Player.drums))
-  var search = Search(number)
+  var search = Search(architect.design(number))
   search.walker = Walker { cell, feet: search.house.center(cell), heading: 0.0 }
   expect search.finds_by_ear(player)
 }
@@ -97,7 +134,7 @@ test "from any spot that a stored night may carry on at, the highs lead to all f
   seed: u16,
 ) {
   set_time_limit(2m)
-  var search = Search(number)
+  var search = Search(architect.design(number))
   cell = place % search.house.layout.cells.size
   middle = search.house.center(cell)
   (x, y) = (middle.x + F64(east) / 80.0, middle.y + F64(south) / 80.0)
