@@ -2,31 +2,22 @@ import math { pi, tau }
 import random { Rng }
 import ../music/arranger
 import ../music/score { Note, Tone }
+import ./recording { Recording, decibels, record, typical_hertz }
 
 const rate = 24_000
 
-data Recording { left: List<F64>, right: List<F64> }
-
-fn record(
+fn recorded(
   sources: List<Source>,
   music: Score = arranger.arrange(1),
   seconds: Int = 2,
 ) -> Recording {
-  var engine = Engine(music, rate), output = List.filled(2 * rate * seconds, F32(0.0))
+  var engine = Engine(music, rate)
   engine.set_mix(Mix { sources, echo: 1.0 })
-  engine.fill(edit output)
-  Recording {
-    left: List.filled_by(rate * seconds, i => F64(output[2 * i])),
-    right: List.filled_by(rate * seconds, i => F64(output[2 * i + 1])),
-  }
+  record(edit engine, rate * seconds)
 }
 
 fn source(player: Player, band: Band, gain: F64 = 1.0, bearing: F64 = 0.0) -> Source {
   Source { voice: :player(player), band, placement: Placement { gain, bearing } }
-}
-
-fn decibels(samples: [F64]) -> F64 {
-  10.0 * (samples.sum(sample => sample * sample) / F64(samples.size)).log10()
 }
 
 fn first_sound(samples: [F64]) -> Int {
@@ -36,7 +27,7 @@ fn first_sound(samples: [F64]) -> Int {
 test "every player has something to hear in every band" {
   for player in Player.all {
     for band in Band.all {
-      expect -45.0 < decibels(record([source(player, band)]).left) < -18.0
+      expect -45.0 < decibels(recorded([source(player, band)]).left) < -18.0
     }
   }
 }
@@ -46,34 +37,31 @@ test "turning one player up plays their part, and nobody else's" {
   for player in Player.all {
     part = music.bars.map(bar => bar.filter(note => note.player() == player))
     sources = Band.all.map(band => source(player, band))
-    expect record(sources, music: music) == record(sources, music: Score { ..music, bars: part })
+    expect recorded(sources, music: music)
+      == recorded(sources, music: Score { ..music, bars: part })
   }
-}
-
-// The pitch of a sine wave that's as loud, and that changes as fast.
-fn typical_hertz(samples: [F64]) -> F64 {
-  changes = List.filled_by(samples.size - 1, i => samples[i + 1] - samples[i])
-  10.0.pow((decibels(changes) - decibels(samples)) / 20.0) * F64(rate) / tau
 }
 
 test "the band's lows, mids and highs are at those pitches" {
   hertz = Band.all.map(band => {
-    typical_hertz(record(Player.all.map(player => source(player, band))).left)
+    typical_hertz(recorded(Player.all.map(player => source(player, band))).left, F64(rate))
   })
 
   expect hertz[0] < 200.0 and 450.0 < hertz[1] < 900.0 and hertz[2] > 2000.0
 }
 
 test "a tenth of the gain is twenty decibels quieter" {
-  (loud, soft) = (record([source(:piano, :middle)]), record([source(:piano, :middle, gain: 0.1)]))
+  (loud, soft) =
+    (recorded([source(:piano, :middle)]), recorded([source(:piano, :middle, gain: 0.1)]))
   expect (decibels(loud.left) - decibels(soft.left)).is_near(20.0, 0.1)
 }
 
 test "a sound on the right is louder there, and one behind is duller" {
-  on_right = record([source(:drums, each(Band.low, Band.middle, Band.high), bearing: pi / 2.0)])
+  on_right = recorded([source(:drums, each(Band.low, Band.middle, Band.high), bearing: pi / 2.0)])
   expect decibels(on_right.right) > decibels(on_right.left) + 7.0
 
-  (ahead, behind) = (record([source(:drums, :high)]), record([source(:drums, :high, bearing: pi)]))
+  (ahead, behind) =
+    (recorded([source(:drums, :high)]), recorded([source(:drums, :high, bearing: pi)]))
   expect decibels(ahead.left) > decibels(behind.left) + 2.0
 }
 
@@ -87,7 +75,7 @@ const stab = Score {
 
 test "all five are heard in the block that has the beat, however faint they are" {
   for player in Player.all {
-    heard = record([source(player, :high, gain: each(1.0, 0.01))], music: stab)
+    heard = recorded([source(player, :high, gain: each(1.0, 0.01))], music: stab)
     expect first_sound(heard.left) / 128 == rate / 128
   }
 }
@@ -104,15 +92,9 @@ fn any_mix(edit rng: Rng) -> Mix {
   Mix { sources, echo: rng.float() }
 }
 
-fn next_samples(edit engine: Engine, count: Size) -> List<F32> {
-  var output = List.filled(2 * count, F32(0.0))
-  engine.fill(edit output)
-  output
-}
-
 // The next block, or at a very high rate, as long as a sound takes to get round the head.
-fn glimpse(take engine: Engine, sample_rate: SampleRate) -> List<F32> {
-  next_samples(edit engine, max(128, sample_rate / 1500))
+fn glimpse(take engine: Engine, sample_rate: SampleRate) -> Recording {
+  record(edit engine, max(128, sample_rate / 1500))
 }
 
 fn without(music: Score, player: Player) -> Score {
@@ -140,7 +122,7 @@ fn check_timing(music: Score, sample_rate: SampleRate, bars: Int) {
       tick += 1
     }
 
-    _ = next_samples(edit engine, 128)
+    _ = record(edit engine, 128)
     for edit stand_in in stand_ins { _ = stand_in.advance(128) }
     played += 128
   }
@@ -159,20 +141,20 @@ test "everyone comes in on time at the highest sample rates too" {
 }
 
 test "a long buffer gets the same samples as a block at a time" {
-  var in_blocks = Engine(arranger.arrange(1), rate), rng = random.new(1), joined = List<F32>()
+  var in_blocks = Engine(arranger.arrange(1), rate), rng = random.new(1), joined = Recording {}
   in_blocks.set_mix(any_mix(edit rng))
   var at_once = copy in_blocks
-  for _ in 0..200 { joined.append(next_samples(edit in_blocks, 128)) }
-  joined.append(next_samples(edit in_blocks, 50))
-  expect next_samples(edit at_once, 200 * 128 + 50) == joined
+  for _ in 0..200 { joined.extend(record(edit in_blocks, 128)) }
+  joined.extend(record(edit in_blocks, 50))
+  expect record(edit at_once, 200 * 128 + 50) == joined
 }
 
 test "a sound on the left reaches the right ear two thirds of a millisecond late" {
-  heard = record([source(:drums, :high, bearing: -pi / 2.0)], music: stab)
+  heard = recorded([source(:drums, :high, bearing: -pi / 2.0)], music: stab)
   expect first_sound(heard.right) - first_sound(heard.left) == 15
 }
 
 test "the whole band at once stays clear of clipping" {
   everyone = Player.all.flat_map(player => Band.all.map(band => source(player, band)))
-  expect record(everyone, seconds: 8).left.all(sample => sample.abs() < 0.9)
+  expect recorded(everyone, seconds: 8).left.all(sample => sample.abs() < 0.9)
 }

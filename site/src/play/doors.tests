@@ -4,11 +4,13 @@ import ../acoustics/hearing { Arrival }
 import ../acoustics/survey
 import ../acoustics/transmission { Band, Fabric }
 import ../audio/engine { Engine, Mix }
+import ../audio/recording { decibels, record }
 import ../house/architect
 import ../house/building { Building, HouseNumber }
 import ../house/samples
 import ../music/arranger
 import ../music/player { Player }
+import ./listening { arrivals_in }
 import ./mixer
 import ./walker { Walker }
 
@@ -20,27 +22,15 @@ const music = arranger.arrange(1)
 data Levels { left: F64, right: F64 }
 Levels is vector
 
-fn Levels.are_near(self, decibels: F64) -> Bool {
-  @left.is_near(decibels, 0.1) and @right.is_near(decibels, 0.1)
+fn Levels.are_near(self, level: F64) -> Bool {
+  @left.is_near(level, 0.1) and @right.is_near(level, 0.1)
 }
 
 // Plays on with this mix, and measures what was played.
 fn play(edit engine: Engine, mix: Mix, time: Duration) -> Levels {
-  var output = List.filled(2 * rate * time.ms() / 1000, F32(0.0))
   engine.set_mix(mix)
-  engine.fill(edit output)
-
-  var left = 0.0, right = 0.0
-  for i in 0..output.size by 2 {
-    left += F64(output[i]).powi(2)
-    right += F64(output[i + 1]).powi(2)
-  }
-
-  Levels { left: 10.0 * left.log10(), right: 10.0 * right.log10() }
-}
-
-fn heard(house: Building, cell: Size, open_doors: Set<Size>) -> List<Arrival> {
-  hearing.listen(house, Fabric.of(house.layout), open_doors, cell)
+  heard = record(edit engine, rate * time.ms() / 1000)
+  Levels { left: decibels(heard.left), right: decibels(heard.right) }
 }
 
 fn one_of(arrivals: [Arrival], player: Player, band: Band) -> Arrival {
@@ -68,8 +58,8 @@ fn change(before: Mix, after: Mix) -> Levels {
 test "closing the players' door takes 2.3 dB from their lows, 6.2 from mids and 8.4 from highs" {
   (band, drop) = each((Band.low, 2.3), (Band.middle, 6.2), (Band.high, 8.4))
   for player in Player.all {
-    open = one_of(heard(cottage, 7, Set<Size>.of([0])), player, band)
-    shut = one_of(heard(cottage, 7, Set()), player, band)
+    open = one_of(arrivals_in(cottage, 7, Set<Size>.of([0])), player, band)
+    shut = one_of(arrivals_in(cottage, 7, Set()), player, band)
     expect change(mix_of(cottage, [open]), mix_of(cottage, [shut])).are_near(-drop)
     expect change(mix_of(cottage, [shut]), mix_of(cottage, [open])).are_near(drop)
   }
@@ -77,8 +67,8 @@ test "closing the players' door takes 2.3 dB from their lows, 6.2 from mids and 
 
 test "the whole band doesn't swell, even for a moment, as the mix follows a closing door" {
   turn = each(0.0, pi / 2.0, pi)
-  open = mix_of(cottage, heard(cottage, 7, Set<Size>.of([0])), turn: turn)
-  shut = mix_of(cottage, heard(cottage, 7, Set()), turn: turn)
+  open = mix_of(cottage, arrivals_in(cottage, 7, Set<Size>.of([0])), turn: turn)
+  shut = mix_of(cottage, arrivals_in(cottage, 7, Set()), turn: turn)
   var left_open = Engine(music, rate)
   _ = play(edit left_open, open, 700ms)
   var closed = copy left_open
@@ -110,11 +100,11 @@ test "to someone who faces a sound, closing a door on its route takes away just 
   house = architect.design(number)
   cell = place % house.layout.cells.size
   var open_doors = Set.of(List.filled_by(house.doors.size, door => Size(door)))
-  before = one_of(heard(house, cell, open_doors), player, band)
+  before = one_of(arrivals_in(house, cell, open_doors), player, band)
   doors = doors_on(house, before)
   if doors.is_empty() { return }
   open_doors.swap_remove(doors[choice % doors.size])
-  after = one_of(heard(house, cell, open_doors), player, band)
+  after = one_of(arrivals_in(house, cell, open_doors), player, band)
 
   // Straining to hear a player halves their loss.
   drop = F64(after.loss - before.loss) / if followed == player { 20.0 } else { 10.0 }
@@ -147,9 +137,9 @@ test "closing a door that a sound doesn't pass leaves its route alone, even if a
 test "a sound that a door sends from behind to ahead gains just what turning round would give it" {
   house = architect.design(12)
   var open_doors = Set.of(List.filled_by(house.doors.size, door => Size(door)))
-  before = one_of(heard(house, 29, open_doors), :bass, :high)
+  before = one_of(arrivals_in(house, 29, open_doors), :bass, :high)
   open_doors.swap_remove(1)
-  after = one_of(heard(house, 29, open_doors), :bass, :high)
+  after = one_of(arrivals_in(house, 29, open_doors), :bass, :high)
   swing = after.heading(house, house.center(29)) - before.heading(house, house.center(29))
   expect after.loss == before.loss and swing.cos() < -0.9
 

@@ -1,13 +1,14 @@
 // Goes up to the roof, and measures the samples that come out of the engine.
-import ../acoustics/hearing
 import ../acoustics/survey
-import ../acoustics/transmission { Band, Fabric }
+import ../acoustics/transmission { Band }
 import ../audio/ears { Placement }
 import ../audio/engine { Engine, Mix, Source }
+import ../audio/recording { Recording, decibels, record }
 import ../house/architect
 import ../house/building { Building, HouseNumber }
 import ../music/arranger
 import ../music/player { Player }
+import ./listening { mix_in }
 import ./mixer
 import ./walker { Walker }
 
@@ -15,16 +16,6 @@ const rate = 16_000
 
 // The page gives the engine a new mix about this often.
 const samples_per_mix = 500
-
-fn heard_by(
-  house: Building,
-  listener: Walker,
-  open_doors: Set<Size> = Set(),
-  followed: Player? = none,
-) -> Mix {
-  arrivals = hearing.listen(house, Fabric.of(house.layout), open_doors, listener.cell)
-  mixer.indoors(house, arrivals, listener, followed: followed)
-}
 
 // The roof once the swell is over.
 fn all_in_a_row() -> Mix {
@@ -38,14 +29,13 @@ fn all_in_a_row() -> Mix {
 
 // Plays on for some quarters of a second, and gives the level of each in decibels.
 fn levels(edit engine: Engine, quarters: Size, mix_at: fn(F64) -> Mix) -> List<F64> {
-  var output = List.filled(2 * samples_per_mix, F32(0.0)), energies = List.filled(quarters, 0.0)
+  var heard = Recording {}
   for played in 0..quarters * rate / 4 by samples_per_mix {
     engine.set_mix(mix_at(F64(played) / F64(rate)))
-    engine.fill(edit output)
-    energies[played * 4 / rate] += output.sum(sample => F64(sample).powi(2))
+    heard.extend(record(edit engine, samples_per_mix))
   }
 
-  energies.map(energy => 10.0 * energy.log10())
+  List.filled_by(quarters, i => decibels(heard.part(i * rate / 4, (i + 1) * rate / 4).both_ears()))
 }
 
 // The same four seconds of the tune, for someone who stays indoors, who goes up, and who is there.
@@ -64,7 +54,8 @@ fn Trip.new(house: Building, indoors: Mix, quarters_before: Size) -> Trip {
 
 test "from house 3's hall, the roof begins within 3 dB of it, and ends over 15 dB louder" {
   house = architect.design(3)
-  trip = Trip(house, heard_by(house, Walker(house)), 8)
+  start = Walker(house)
+  trip = Trip(house, mix_in(house, start.cell, heading: start.heading), 8)
   expect trip.going_up[0].is_near(trip.staying[0], 3.0)
   expect trip.going_up[15].is_near(trip.on_the_roof[15], 0.1)
   expect trip.going_up[15] > trip.staying[15] + 15.0
@@ -79,9 +70,8 @@ test "whatever the listener was hearing, the band swells from that to the roof i
   set_time_limit(2m)
   house = architect.design(number)
   cell = place % house.layout.cells.size
-  listener = Walker { cell, feet: house.center(cell), heading: F64(seed) }
-  indoors =
-    heard_by(house, listener, open_doors: survey.some_doors(house, seed), followed: followed)
+  open_doors = survey.some_doors(house, seed)
+  indoors = mix_in(house, cell, heading: F64(seed), open_doors: open_doors, followed: followed)
   trip = Trip(house, indoors, 2 + seed % 8)
   expect trip.going_up[0].is_near(trip.staying[0], 3.0)
   for quarter in 13..16 {
