@@ -302,6 +302,19 @@ test/locks.mjs measures a rattle, and a door that swings shut. test/reconnect.mj
 test/silence.mjs drop the connection, look for the message, and get the sound back. test/keys.mjs
 presses the number keys. Nobody has yet judged the sound by listening.
 
+## Known limits
+
+- The door's button ignores a tap while another finger holds an arrow. That was seen with emulated
+  touch.
+- The night goes on while the browser has paused the sound, and the noises that were made meanwhile
+  come together when it resumes.
+- A request for the sound that hangs shows no message until it fails.
+- One damaged best hides them all.
+- Keys go by their place, so "E" and "WASD" are wrong on some layouts.
+- On the smallest phones, the door's button can overlap a warning or an arrow.
+- The listener's mark can hide a padlock.
+- The sound says left, right and behind, but not up or down.
+
 ## Working on it
 
     stet run --watch                  # serves the page
