@@ -1,15 +1,24 @@
 # The Band Downstairs
 
-It's 2 a.m., and five musicians are playing one tune in five rooms of a dark apartment building.
-Put on headphones, walk the halls and stairs, and find them by ear. Low notes come through the
-floors while high notes take the stairs, so one instrument can seem to be in two places. Follow the
-highs. When you've found all five, they play together on the roof.
+This is a game that you play by ear, in a web page. It's 2 a.m., and five musicians are playing one
+tune in five rooms of a dark apartment building. You put on headphones, and walk the halls and
+stairs until you've found them all. Then they play together on the roof. The page makes its own
+sound and pictures, and loads no samples or images.
 
-The page makes its own sound and pictures, and loads no samples or images. It's written in Stet,
-whose pages are experimental, and it has been tried only in Chromium. The sound needs https or
-localhost.
+## Starting it
+
+You need Stet, and Node 22.15 or later. Run this in the project's folder, and open the address that
+it prints:
+
+    stet run
+
+Stet's pages are experimental, and this one has been tried only in Chromium. Its sound needs https
+or localhost.
 
 ## Playing
+
+Low notes come through the floors while high notes take the stairs, so one instrument can seem to be
+in two places. Follow the highs, and walk into a player's room to find them.
 
 | To | Use |
 |-|-|
@@ -18,55 +27,181 @@ localhost.
 | Open or close a door | E, or the button that appears |
 | Listen for one player | Their card, or 1 to 5 on the top row or, with Num Lock on, the number pad. Choose them again to hear everyone |
 
-Listening for a player turns them up and the others down, and shows how their sound is reaching
+Listening for a player turns them up and the others down, and hints show how their sound is reaching
 you. **Ears only** hides those hints. The plan marks each player you've found, and draws the routes
 that one of them is heard by.
 
-Every way of going indoors begins with the whole picture on the screen.
+There are 999 houses, and a link such as `?house=12` always leads to the same one. For a harder
+night, turn on the street's **Power cut** switch. The house is then dark, and three neighbors are
+asleep in it, so shut the players' doors behind you and keep out where you hear snoring.
 
-In a window under 1200 pixels wide or 720 high, **Show the plan** fills the window with it, and a
-tap anywhere or Escape puts it away. The band and the clock go on meanwhile. If the window is wide,
-floors 2 and 1 are to the right of 4 and 3. Names there are in type of at least 11 pixels from 667
-by 375, or 360 by 700, upward. A smaller window still gets the whole plan, in smaller type, as does
-one that also has to say that there's no sound.
+### An example: finding Mina in house 12
 
-The hints name the most telling thing on a route: a floor or a ceiling, or else a wall, stairs or a
-door. If a route goes both down and up, they name the last floor or flight that it crosses.
+1. Run `stet run`, and open <http://127.0.0.1:8080/?house=12>.
+2. Choose **Put on headphones and go in**, or **Start again** if you've been there before. You're in
+   the hall of floor 4.
+3. Press 2 to listen for the drums. The hints say "Highs through a closed door", and point ahead.
+4. Hold W, and let go as soon as a button says "Open the door". That takes under a second.
+5. Press E. The drums get louder, and the hints say "Highs through an open door".
+6. Hold W and D together, which takes you through the doorway on your right. The page says "You
+   found Mina, on the drums" and "1 of 5 found".
 
-On each trip to the roof, the band swells over three seconds from what you were hearing. Going back
-inside or to another house gives the indoor mix at once. The roof has the same Volume as indoors.
+## What must always hold
 
-Repeating the press that went up does nothing on the roof. The focus is on its heading, a Tab away
-from the buttons. The spot that was pressed, to 32 pixels all round, takes no press until it's been
-left alone for a second. The rest of the roof works at once.
+1. Each band of pitch arrives by the route that weakens it least.
+2. Closing a door never makes that route louder, and never disturbs a sleeper, whether the listener
+   closes it or a neighbor locks up.
+3. All five players stay on the same beat of the same bar.
+4. Every player's room can be reached on foot, whoever has been woken.
+5. Every house's power cut can be finished on foot with nobody woken.
+6. Only a woken neighbor's front doors are ever locked, and only while the power is off.
+7. Until the power is back, the plan gives away nothing about a place where the listener hasn't
+   been.
+8. An ordinary night shows and plays nothing of a power cut. Its lamps are lit, it has no sleepers,
+   beds or locks, and its roof gives no best.
+9. Carrying on gives the same night. A reload may lose a second of walking and time, but never a
+   player found, a door worked or a neighbor woken in the night last played.
+10. Looking at other houses from the street, going up to the roof or leaving a tab alone never loses
+    that night.
 
-Starting the sound takes one more request, which is made as you go in. If the sound doesn't start, a
-message says so indoors, on the large plan and on the roof, until the band is playing. Any key,
-click or tap tries again, with the night as it was. The message names the connection if that request
-failed, and otherwise the browser. On an upright phone it's a bar along the top of the window, which
-the page scrolls under.
+## What's proved
 
-There are 999 houses, and a link such as `?house=12` always leads to the same one. The street's
-**Try another house** stays in the window's corner and keeps the focus, so the same press always
-shows another street. On a street that has just been loaded, Enter goes in or carries on.
+The proofs cover the rules, and not the page that uses them. None covers what's drawn or the sound
+that comes out, or shows that the page never hangs or stops with an error. The files are in
+site/src.
 
-## A power cut
+- **Routes.** Sound can cross every opening, door, wall and floor between two cells, and nothing
+  else, so each player has some route to the listener. In the table of losses, an open door is like
+  open air, and anything solid takes more (acoustics/transmission.stet). Each band of each player
+  and sleeper arrives just once, by a route from them to the listener's cell. Its loss is the sum of
+  its steps, no other route loses less, and its hint names something on it (acoustics/hearing.stet).
+- **The mix.** It has each arrival once, at a gain that depends only on its loss and on who is being
+  listened for. The roof's keeps every band of every player, and turns the sleepers right down
+  (play/mixer.stet).
+- **Closing doors.** Whichever are closed or locked, each arrival loses at least as much as before,
+  and a bed that was undisturbed still is (acoustics/hearing.stet and neighbors/).
+- **The beat.** The clock gives all five their notes from the same moment of the same bar. It never
+  skips or repeats a moment, or drifts from the amount of sound that's been made. A change of mix or
+  a sound effect can't move it or end a note (music/conductor.stet and audio/engine.stet).
+- **The house.** Leaving out furniture and locks, a chain of openings, doorways and stairs leads
+  from the start to each player, and back. It's checked on every call that a new cell goes in a free
+  spot beside an earlier one, and proved from those checks that no two overlap (house/).
+- **Walking.** A stride never takes the listener to another cell through a wall or a closed door
+  (play/walker.stet). Walking into a room finds just the players in it, and loses nobody who has
+  been found (play/notebook.stet).
+- **Sleepers.** A bed is disturbed, and its sleeper wakes, just when [their rules](#the-sleepers)
+  say. They then stay awake while the power is off (neighbors/disturbance.stet and slumber.stet).
+- **Locks.** A door is locked just when the power is off, it swings from a hall into a woken
+  neighbor's apartment, and the listener isn't in there (neighbors/locks.stet).
+- **The dark plan.** The list of places that it may draw has just the halls and stairs walked, the
+  rooms entered, and the doors beside those (play/chart.stet).
+- **Carrying on.** A stored night that's been read is accepted just when it's for this house, names
+  only cells and doors that are there, has a sleeper for each bed, and passes a check of room to
+  stand. The listener's cell is then joined to the start (play/bookmark.stet). Just its cells count
+  as explored, and just the players in their rooms as found (play/notebook.stet).
+- **Bests.** A result is kept just when it's the house's first or [beats its best](#the-end), and no
+  other house's best changes (play/bests.stet).
 
-The street's **Power cut** switch makes any fresh night a harder one, in the same house and with the
-players in the same rooms. A link such as `?house=12&power=cut` turns it on, and the address follows
-the switch. Carrying on a night of the other kind changes neither. The roof's **Try another house**
-keeps the kind of the night that was just played.
+## What's only tested
 
-**The dark.** The picture fades to black at about three meters, and no lamp works. A found player's
-room is candlelit, and so shows from any distance. There are no hints or meters, whatever Ears only
-says. On its four blank floors, the plan has only the listener, the players found, and the stretches
-walked and rooms entered, with their walls and doors. It draws no routes and no beds.
+- **The page.** It gives each rule the right facts, and acts on the answer. Those facts are the
+  house, the open doors, where the listener is, who's awake, whether the power is off, and the time.
+  Tests play whole nights, and read back the picture, the plan, the hints, the warnings, the locks
+  and the result. They also check what's saved and when, which of several tabs is kept, and that a
+  repeated press loses no night (ui/).
+- **Losses.** Each has the right size, and each step gets the right one for its band and the open
+  doors, which the proofs about doors and sleepers rest on. A plain model works out the routes and
+  the hints' words again in generated houses (acoustics/survey.tests).
+- **The sound.** A route gets the right level and direction, and more loss never gives more gain. In
+  the samples, closing a door takes just the added loss from someone who faces the sound, with no
+  swell on the way, and leaves alone a route that doesn't pass it (play/doors.tests). The band
+  swells as it should on the roof (play/roof.tests).
+- **Timing.** Each player comes in during the block of 128 samples that has their beat, while the
+  mix keeps changing. That's checked through the whole tune at four sample rates, and for two bars
+  at three higher ones, of which the highest is allowed two thirds of a millisecond. A note swells
+  and stops on time, and nobody sits out a bar (audio/ and music/).
+- **All 999 houses.** The generator finishes, no way between two cells has a drop in it, and every
+  apartment's rooms can be shut. From every cell, the highs come by a way that can be walked. A
+  simulated listener who follows them gets past the furniture and doors to each player, and to all
+  five in one shuffled order (play/search.tests). No player's mark or name covers another's.
+- **All 999 power cuts.** The beds are where they should be, all are undisturbed with the doors
+  shut, and one open apartment disturbs each (neighbors/beds.tests). A simulated listener who shuts
+  each door, taking three seconds over it, finds all five and wakes nobody (play/tiptoe.tests).
+  Every sleeper's front door swings inward, so no lock is missed. With everyone awake, all five
+  can be reached from every cell, and the highs lead nobody in the halls through a locked door
+  (neighbors/locks.tests).
+- **Snores.** Outside a sleeper's shut door, the loudest second of a snore is louder than the whole
+  band's average. That's measured in four houses, and estimated for all 999 (play/snores.tests).
+- **Generated cases.** Someone who blunders about, at any frame rates, has room to stand and can
+  walk away (play/walker.tests). Their night is accepted, and has the same routes and mix
+  (play/bookmark.tests). The highs lead to the players from any cell with any doors open, and from
+  any spot that a stored night may carry on at (play/search.tests).
+- **The built page.** The scripts in test/ measure its real output in Chromium: each ear, the doors,
+  the locks, the sleepers, the volume and the roof. They check that the tune never pauses or
+  restarts for the roof or the plan, and that the sound comes back after a pause or a lost
+  connection. They also try the number keys and Back.
 
-**The sleepers.** Three neighbors are asleep on three floors, in apartments with no player. The
-house number decides where. Each can be disturbed by leaving one player's apartment open, so each
-bed is in a room off the hall: a parlor, or failing that a kitchen. It takes the place of a piece of
-furniture.
+Nobody has yet judged the sound by listening.
 
+## The other rules
+
+### The sound
+
+- The building is a grid of two-meter cells. Lows, mids and highs each lose a set amount in air, and
+  at a wall, a floor or a closed door. Where no room was built, the house is solid and carries no
+  sound.
+- The players share one score and one clock. Sound takes no time to cross the building, so a distant
+  player doesn't lag.
+- Rule 2 is about the route, and not about each ear. The listener's head dulls what's behind it or
+  on its far side, which they need to steer by. So a new route from another direction can be clearer
+  in one ear, or in both, by just what turning would have given it. In house 9, one door sends the
+  drums' highs from behind to ahead at the same loss, and both ears gain about 5 dB. In house 3, one
+  ear gains 8.
+- The hints name the most telling thing on a route: a floor or a ceiling, or else a wall, stairs or
+  a door. If a route goes both down and up, they name the last floor or flight that it crosses.
+- On each trip to the roof, the band swells over three seconds from what you were hearing. Going
+  back inside or to another house gives the indoor mix at once.
+- Starting the sound takes one more request, which is made as you go in. If the sound doesn't start,
+  a message says so indoors, on the large plan and on the roof, until the band is playing. It names
+  the connection if that request failed, and otherwise the browser. On an upright phone it's a bar
+  along the top of the window, which the page scrolls under.
+- Any key, click or tap tries the sound again, or resumes it if the browser has paused it, and
+  leaves the night as it was.
+
+### The screens
+
+- The street's **Try another house** stays in the window's corner and keeps the focus, so the same
+  press always shows another street. On a street that has just been loaded, Enter goes in or carries
+  on.
+- Every way of going indoors begins with the whole picture on the screen.
+- In a window under 1200 pixels wide or 720 high, **Show the plan** fills the window with it, and a
+  tap anywhere or Escape puts it away. The band and the clock go on meanwhile. If the window is
+  wide, floors 2 and 1 are to the right of 4 and 3.
+- Names on that large plan are in type of at least 11 pixels from 667 by 375, or 360 by 700, upward.
+  A smaller window still gets the whole plan, in smaller type, as does one that also has to say that
+  there's no sound.
+- No player's mark or name covers another's. The listener's own mark is drawn over any name that it
+  passes, and so is a padlock.
+- Repeating the press that went up does nothing on the roof. The focus is on its heading, a Tab away
+  from the buttons. The spot that was pressed, to 32 pixels all round, takes no press until it's
+  been left alone for a second. The rest of the roof works at once.
+
+### A power cut
+
+- The street's switch makes any fresh night a power cut, in the same house and with the players in
+  the same rooms. A link such as `?house=12&power=cut` turns it on, and the address follows the
+  switch. Carrying on a night of the other kind changes neither. The roof's **Try another house**
+  keeps the kind of the night that was just played.
+- The picture fades to black at about three meters, and no lamp works. A found player's room is
+  candlelit, and so shows from any distance. There are no hints or meters, whatever Ears only says.
+- On its four blank floors, the plan has only the listener, the players found, and the stretches
+  walked and rooms entered, with their walls and doors. It draws no routes and no beds.
+
+#### The sleepers
+
+- The three are on three floors, in apartments with no player, and the house number decides where.
+  Each can be disturbed by leaving one player's apartment open, so each bed is in a room off the
+  hall: a parlor, or failing that a kitchen. It takes the place of a piece of furniture.
 - A snore travels as a player's sound does, and is turned down while you listen for a player.
 - A sleeper is disturbed while any player's highs lose less than 18 dB on the way to the bed. They
   mutter, and the screen says that someone is stirring, even over the large plan.
@@ -75,232 +210,59 @@ furniture.
   five seconds. They then stay awake and silent.
 - Both warnings stay in sight, however the page is scrolled.
 
-**The locks.** A neighbor who wakes locks their front doors, which are the one or two between their
-apartment and the hall. One that's open swings shut, with the usual sound, however far off it is.
-The doors between their own rooms stay as they are.
+#### The locks
 
-- **Nobody is locked in.** While the listener is anywhere in that apartment, its doors work as
-  usual, and the neighbor locks up as soon as they step out into the hall. Otherwise, walking in on
-  a sleeper would leave the players out of reach for good.
+- A neighbor who wakes locks their front doors, which are the one or two between their apartment and
+  the hall. One that's open swings shut, with the usual sound, however far off it is. They neither
+  shut nor lock the doors between their own rooms.
+- Nobody is locked in, since that would break rule 4. While the listener is anywhere in that
+  apartment, its doors open and close, and the neighbor locks up as soon as they step out into the
+  hall.
 - A locked door doesn't open, and stops sound just as a shut one does. Its button says "Locked", and
   which side it's on. The button or E rattles the handle, which disturbs nobody and doesn't count as
   a door opened.
 - The plan puts a padlock on each locked door that it shows, whether or not it's been tried. A lock
   never adds a door to the dark plan.
 
-**The end.** Finding the fifth player brings back the lamps, the hints and the whole plan, with the
-beds marked. Every lock is undone, and those doors stay shut until they're opened. Nobody stirs or
-wakes after that. Those still asleep snore on, but not on the roof.
+#### The end
 
-Each house's best power cut is the one with the fewest woken, and then the fewest whole seconds. A
-tie keeps the older. It counts from the moment that the fifth player is found.
+- Finding the fifth player brings back the lamps, the hints and the whole plan, with the beds
+  marked. The doors that were locked stay shut until they're opened.
+- Nobody stirs or wakes after that, and whoever was woken still counts as woken. Those still asleep
+  snore on, but not on the roof.
+- Each house's best power cut is the one with the fewest woken, and then the fewest whole seconds. A
+  tie keeps the older. It counts from the moment that the fifth player is found, in any tab.
+- A house's best is shown on its street, and on its roof after a power cut. The roof calls a best
+  new for the night that set it, until another beats it.
 
-These must always hold:
+### What's remembered
 
-- Every house's power cut can be finished on foot with nobody woken, and closing a door never
-  disturbs anyone.
-- Whoever has been woken, every player can still be reached on foot.
-- Only a woken neighbor's front doors are ever locked, and only while the power is off.
-- One neighbor's locking up never disturbs another.
-- Until the power is back, the plan gives away nothing about a place where the listener hasn't been.
-- An ordinary night looks and sounds as it did before there were power cuts.
-
-## What's remembered
-
-The browser remembers one night, the one in which you last went in, walked or worked a door: where
-you stand and face, the open doors, who's been found, what's been explored, the time, and the doors
-counted for the result. Of a power cut, it also keeps who's awake and how long each sleeper has been
-disturbed. A reload may lose a second of walking and time, but never a player found, a door worked
-or a neighbor woken.
-
+- The browser remembers one night, the one in which you last went in, walked or worked a door. Doing
+  any of those replaces the saved night at once, even if the clock has been set back. Starting again
+  and going back inside from the roof count as going in, and walking into a wall counts as walking.
+- Nothing else replaces it: not being shown again, time passing, what a neighbor does, turning or
+  rattling a locked door. So a night in another tab, or one that Back returns to, plays on unsaved
+  meanwhile.
+- It keeps where you stand and face, the open doors, who's been found, what's been explored, the
+  time, and the doors counted for the result. Of a power cut, it also keeps who's awake and how long
+  each sleeper has been disturbed. It doesn't keep who you were listening for, so a night carries on
+  with everyone heard.
 - That house's link, or an address that names no valid house, opens on its street. The street says
   what kind of night it is and how many have been found, and offers **Carry on** and **Start
-  again**. A night that was saved before there were power cuts is an ordinary one.
-- The locks follow from who's awake and where the listener stands, so they aren't stored. In a power
-  cut that was saved before there were locks, whoever is awake has already locked up, without a
-  sound, unless the listener is in their apartment or the power is back.
+  again**.
 - Time doesn't run on the street or while the page is closed, and nor do the sleepers' counts. A
   finished night carries on indoors, with its result unchanged.
-- Each house's best power cut is shown on its street, and on its roof after a power cut. An ordinary
-  night's roof stays as it was. The roof calls a best new for the night that set it, until another
-  beats it.
-- The bests are stored apart from the night, so neither is lost with the other. Any tab can set one.
-- Looking at another house from the street forgets nothing. Going into it, or starting again,
-  replaces the night.
-- Volume and Ears only are remembered, for all houses alike.
+- A stored night that names no sleepers, as one from an older page does, is an ordinary one.
+- The locks aren't stored, since they follow from who's awake and where the listener stands. If an
+  older page saved a door as open that should be locked, the night carries on with it already
+  locked, without a sound.
 - If what's stored can't be read, or names a place or a door that the house doesn't have, the street
   offers a fresh night. If the browser won't store anything, the page plays on without saying so.
-- Who you were listening for isn't kept, so a night carries on with everyone heard.
-- A night in another tab, or one that Back returns to, plays on unsaved until you walk or work a
-  door there. It then replaces the saved one at once, even if the clock has been set back. Going
-  back inside from the roof counts as going in, and walking into a wall as walking.
-- Nothing else replaces the saved night: not being shown again, time passing, what a neighbor does,
-  turning, rattling a locked door or going up to the roof.
+- The bests are stored apart from the night, so neither is lost with the other.
+- Volume and Ears only are remembered, for all houses alike, and the roof has the same Volume as
+  indoors.
 - It's all in the browser's local storage, so a browser that's killed outright, rather than
   reloaded, may lose what it hadn't yet written to disk.
-
-These must always hold:
-
-- Looking at other houses, or going up to the roof, never loses a night.
-- A reload never loses a player found or a door worked in the night last played, and a tab left
-  alone never overwrites that night.
-
-## The rules, and how they're checked
-
-The proofs cover the rules, and not the page that uses them. So it's only tested that the page gives
-each rule the right facts and acts on its answer. Those facts are the house, the open doors, where
-the listener is, who's awake, whether the power is off, and how much time has passed. No proof
-covers what's drawn or the sound that comes out, or shows that the page never hangs or stops with an
-error.
-
-**Each band of pitch arrives by the route that weakens it least.** The building is a grid of
-two-meter cells. Lows, mids and highs each lose a set amount in air, and at a wall, a floor or a
-closed door. Where no room was built, the house is solid and carries no sound.
-
-- Proved: sound can cross every opening, door, wall and floor between two cells of the layout, and
-  nothing else. In the table of losses, an open door is like open air, and anything solid takes more
-  (acoustics/transmission.stet).
-- Proved: each band of each player and sleeper arrives just once. Its route runs from them to the
-  listener's cell, its loss is the sum of its steps, and no other route loses less. Its hint names
-  something that's on that route, such as a floor or a door (acoustics/hearing.stet and
-  routes.stet).
-- Proved: the mix has each of those arrivals once, at a gain that depends only on its loss and on
-  who is being listened for (play/mixer.stet).
-- Proved: each player has some route to the listener, whichever doors are shut
-  (acoustics/transmission.stet).
-- Only tested: the size of each loss, and that each step is given the right one for its band and for
-  the doors that are open. The rules below about closing doors and disturbing sleepers rest on this
-  too. A plain model works out the routes again in generated houses (acoustics/survey.tests).
-- Only tested: the hints' wording, whether they rightly say above or below, and turning a route into
-  a level and a direction in the headphones.
-- Only tested, for every cell of all 999 houses: the highs come by a way that can be walked, and
-  never through a wall or a floor (acoustics/transmission.tests).
-
-**Closing a door never makes that route louder.** This is about the route, and not about each ear.
-A sound is duller from behind, which the listener needs to steer by.
-
-- Proved: whichever doors are closed, each arrival loses at least as much as it did before
-  (acoustics/hearing.stet).
-- Only tested: more loss never gives more gain in the mix, for every loss down to silence.
-- Only tested: in the samples, closing a door takes away just the added loss for someone who faces
-  the sound, and the band doesn't swell on the way. A route that doesn't pass that door stays as it
-  was (play/doors.tests).
-- By design, an ear may still get more. A new route may come from another direction, and the
-  listener's head dulls what's behind it or on its far side. So a sound can be clearer in one ear,
-  or in both, by just what turning would have given it. In house 9, one door sends the drums' highs
-  from behind to ahead at the same loss, and both ears gain about 5 dB. In house 3, one ear gains 8.
-
-**All five players stay on the same beat of the same bar.** They share one score and one clock.
-Sound takes no time to cross the building, so a distant player doesn't lag either.
-
-- Proved: the clock gives all five their notes from the same moment of the same bar. It never skips
-  or repeats a moment, or drifts from the amount of sound that's been made. A change of mix or a
-  sound effect can't move the clock or end a note (music/conductor.stet and audio/engine.stet).
-- Only tested: each player comes in during the block of 128 samples that has their beat, while the
-  mix keeps changing. That's checked through the whole tune at four sample rates, and for two bars
-  at three higher ones, of which the highest is allowed two thirds of a millisecond. It's also only
-  tested that a note swells and stops on time, and that nobody sits out a bar.
-- Only tested: the tune neither pauses nor restarts on the way to the roof and back, or while the
-  plan is shown (test/roof.mjs).
-
-**Every musician's room can be reached on foot.**
-
-- Proved: a chain of openings, doorways and stairs leads from the start to each player, and back
-  (house/layout.stet and building.stet). That leaves out furniture and locks. It's only tested that
-  neither blocks the way.
-- Checked on every call: as a house is built, each new cell goes beside an earlier one, in a spot
-  that's free. It's proved from those checks that no two cells overlap.
-- Only tested, for all 999 houses: the generator finishes, no way between two cells has a drop in
-  it, and every apartment's rooms can be shut. A simulated listener who walks toward the highs gets
-  past the furniture and doors to each player from the start, and also to all five in one shuffled
-  order, leaving the doors open. In generated cases it sets out from any cell, with any doors open
-  (play/search.tests).
-- Only tested, in generated cases: someone who blunders round a player or a bed, at any frame
-  rates, always has room to stand and can walk away (play/walker.tests).
-
-**Carrying on gives the same night.**
-
-- Proved: once a stored night has been read, it's accepted just when it's for this house, every cell
-  and door that it names is there, it has a sleeper for each bed, and it passes a check that the
-  listener has room to stand. A chain of openings, doorways and stairs then joins their cell to the
-  start (play/bookmark.stet).
-- Proved: the cells that were stored are the ones that count as explored, and just the players in
-  their rooms count as found (play/notebook.stet).
-- Only tested, in generated cases: that check of room to stand. Wherever someone has blundered,
-  their night is accepted, and has the same routes and mix (play/bookmark.tests). From a spot that's
-  accepted, even one written by hand, the highs lead to all five (play/search.tests).
-- Only tested: what the page saves and when, and that it puts the listener, the doors, the time and
-  the sleepers back as they were. So are what the street offers, and which of several tabs is kept
-  (ui/memory.tests and warnings.tests, and test/back.mjs for Back).
-- Only tested: that a repeated press on the street or the roof loses no night (ui/street.tests and
-  roof.tests).
-
-**A power cut can be finished with nobody woken, and closing a door never disturbs anyone.**
-
-- Proved: a bed is disturbed just when some player's highs have a route to it that loses less than
-  18 dB. Whichever doors are then closed, one that was undisturbed still is
-  (neighbors/disturbance.stet).
-- Proved: a sleeper wakes just when the listener is in their room, or they've been disturbed for
-  eight seconds without a break. They then stay awake while the power is off
-  (neighbors/slumber.stet).
-- Only tested, for all 999 houses: where the beds are, that all three are undisturbed with the doors
-  shut, and that one open apartment disturbs each (neighbors/beds.tests). A simulated listener who
-  follows the highs and shuts each door, taking three seconds over it, finds all five and wakes
-  nobody (play/tiptoe.tests).
-- Only tested: when the page counts those seconds, what it says, and that it's in sight. So is what
-  happens once the power is back: the counting stops, and whoever was woken still counts as woken
-  (ui/warnings.tests and results.tests).
-- Only tested: outside a sleeper's shut door, the loudest second of a snore is louder than the whole
-  band's average. That's measured in the samples for four houses, and estimated from each band's
-  gain for all 999 (play/snores.tests).
-
-**Only a woken neighbor's front doors are locked, and they keep nobody from the band.**
-
-- Proved: a door is locked just when the power is off, it's a woken neighbor's front door, and the
-  listener isn't in that apartment. Here a front door is one that swings into the apartment from a
-  hall (neighbors/locks.stet).
-- Proved: whichever doors swing shut as they're locked, a bed that was undisturbed still is
-  (neighbors/locks.stet).
-- Only tested, for all 999 houses: every door between a hall and a sleeper's apartment does swing
-  inward, so none is missed. With everyone awake, all five players can be reached from every cell,
-  and the highs don't lead anyone in the halls through a locked door (neighbors/locks.tests).
-- Only tested: that the page shuts a locked door and won't open it, its button and its padlock, and
-  carrying on (ui/locking.tests). So is the rattle's sound (audio/timbres.tests).
-
-**The dark plan gives nothing away.**
-
-- Proved: the list of places that it may draw has just the stretches of hall and stairs that were
-  walked, the rooms that were entered, and the doors beside those (play/chart.stet).
-- Only tested: that the page draws no more than that (ui/blueprint.tests, plan.tests and
-  locking.tests), and how far the picture shows (ui/stage.tests).
-
-**A best is only ever replaced by a better one.**
-
-- Proved: a result is kept just when it's the house's first, or has fewer woken, or as many in fewer
-  seconds. No other house's best changes (play/bests.stet).
-- Only tested: counting a night's result, and storing it, even from two tabs (ui/results.tests).
-
-**Three smaller rules.**
-
-- Proved: a stride never takes the listener to another cell through a wall or a closed door
-  (play/walker.stet).
-- Proved: walking into a room finds just the players who are in it, and nobody who has been found is
-  lost (play/notebook.stet).
-- Proved: the roof's mix keeps every band of every player, and turns the sleepers right down
-  (play/mixer.stet). How loud the players are as it swells is only tested (play/roof.tests).
-
-Page tests play a whole night with the keyboard, and read back the plan, the levels and the result.
-They measure the plan in windows from a phone's to a tablet's. For all 999 houses, it's tested that
-no player's mark or name covers another's, however the floors are laid out. The listener's own mark
-is drawn over any name that it passes, and so is a padlock.
-
-test/listen.mjs measures the built page's real output in each ear, and as a door opens and closes.
-test/night.mjs listens on the roof and in the next house, and checks that a key or a click resumes
-sound that the browser has paused. test/roof.mjs measures the swell, and the silence at no volume
-before and after a reload. test/sleepers.mjs measures a snore, the pipes and the quiet that follows.
-test/locks.mjs measures a rattle, and a door that swings shut. test/reconnect.mjs and
-test/silence.mjs drop the connection, look for the message, and get the sound back. test/keys.mjs
-presses the number keys. Nobody has yet judged the sound by listening.
 
 ## Known limits
 
@@ -317,9 +279,9 @@ presses the number keys. Nobody has yet judged the sound by listening.
 
 ## Working on it
 
-    stet run --watch                  # serves the page
+    stet run --watch                  # serves the page, and follows each edit
     stet prove --thorough
-    stet test --thorough --scripts    # needs Node 22.15 or later, and Chromium
+    stet test --thorough --scripts    # needs Chromium
     stet accept                       # after changing a type that's stored
     stet release                      # writes the site to site/dist
 
@@ -333,6 +295,10 @@ presses the number keys. Nobody has yet judged the sound by listening.
 | play/ | Walking, finding, mixing, and what's kept of a night |
 | scene/ | The first-person picture, on a 2D canvas |
 | ui/ | The page's state and views |
+
+In ui/, night.stet holds the night as the one Bookmark that's saved. Every night begins in
+screens.stet, and walking.stet, doors.stet and neighbors.stet play it. The page tests share
+ui/driver.tests, and the scripts share test/support/driver.mjs.
 
 The page uses Stet's look, icons and dialog. It leaves out these parts:
 

@@ -1,9 +1,26 @@
-import test_tabs { css, open_tab, wait }
+import test_tabs { becomes_true, css, open_tab, wait }
 import ./ui/driver {
   at_minas_door, carry_on_from, enter, hold, listened_for, ordinary, place, text_of, you,
 }
 
 with test_tabs
+
+test "the README's example finds Mina, even for someone who's half a second slow to let go" {
+  set_time_limit(2m)
+  tab = enter()
+  tab.press("2")
+  expect place(tab) == "Floor 4, hall" and tab.is_visible("Highs through a closed door")
+  expect tab.name_of(css(".readout li:last-child .arrow")) == "ahead"
+  tab.key_down("w")
+  expect becomes_true(1s, () => tab.has_text(css(".door"), "Open the door"))
+  wait(each(0ms, 500ms))
+  tab.key_up("w")
+  tab.press("e")
+  expect tab.is_visible("Highs through an open door")
+  tab.key_down("w")
+  hold(tab, "d", 1500ms)
+  expect tab.is_visible("You found Mina, on the drums") and tab.is_visible("1 of 5 found")
+}
 
 test "the arrow keys turn and walk down the stairs" {
   tab = enter()
