@@ -23,8 +23,7 @@ pub fn ask_for_sound() {
   }
 }
 
-// As an action, this can't stop the press from doing its other work if the browser throws.
-action begin_a_try() {
+fn begin_a_try() {
   @was_pressed_meanwhile = false
   if not window.supports("AudioContext") {
     @trouble = :browser
