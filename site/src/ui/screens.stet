@@ -39,6 +39,7 @@ pub fn start_in_another_house() {
 fn begin(bookmark: Bookmark) {
   night.begin(choice.house_for(bookmark.is_power_cut()), bookmark)
   doors.settle()
+  neighbors.drop_complaints()
   attention.hear_everyone()
   go_indoors()
 }
